@@ -1,0 +1,118 @@
+// The frame table, and the check that it has to pass before it can run.
+import ./micros { Micros, Total }
+
+pub type Positive = Int where it > 0
+
+// A critical task's period is a number of minor frames.
+pub type Kind = critical(period: Positive) | optional
+
+pub data Task { name: Text, budget: Micros, kind: Kind }
+
+// A task's position in `Table.tasks`.
+pub type TaskId = Size
+
+// A table as its engineer wrote it. `frames` is one major frame. Each of its minor frames lasts for
+// `minor` microseconds, and lists tasks in the order that they run.
+pub data Table { minor: Positive, tasks: List<Task>, frames: List<List<TaskId>> }
+  where frames.size > 0, frames.all(frame => frame.all(id => id < tasks.size))
+
+// A table that has passed the check.
+pub type Schedule { pub readonly table: Table }
+  claim is_sound(@table)
+
+pub type Fault =
+  | overloaded(frame: Size, load: Total)  // The critical budgets alone don't fit.
+  | uneven_period(task: TaskId)           // The major frame isn't a whole number of its periods.
+  | off_period(task: TaskId, first: Size, last: Size, listings: Size)
+
+pub data Rejected { faults: List<Fault> }
+
+pub spec fn is_sound(table: Table) -> Bool {
+  (every frame in table.frames { critical_budget(table, frame) <= table.minor })
+    and (every id in 0..table.tasks.size { keeps_period(table, id) })
+}
+
+pub spec fn critical_budget(table: Table, frame: [TaskId]) -> Int {
+  frame.sum(id => if table.tasks.get(id) is some(Task { budget, kind: :critical(_), .. }) {
+    budget
+  } else {
+    0
+  })
+}
+
+// Whether a task, if it's critical, is listed exactly once in each of its periods.
+pub spec fn keeps_period(table: Table, id: Int) -> Bool {
+  some(Task { kind: :critical(period), .. }) = table.tasks.get(id) else return true
+  table.frames.size % period == 0 and every first in 0..table.frames.size - period + 1 {
+    if first % period == 0 { listings(table.frames[first..first + period], id) == 1 }
+  }
+}
+
+pub spec fn listings(frames: [List<TaskId>], id: Int) -> Int {
+  frames.sum(frame => frame.count(listed => listed == id))
+}
+
+pub fn Schedule.new(table: Table) -> Schedule {
+  claim succeeds == is_sound(table)
+  claim if succeeds { result.table == table }
+
+  var faults = overloaded_frames(table)
+  for id in 0..table.tasks.size {
+    if period_fault(table, id) is some(fault) { faults.push(fault) }
+  }
+
+  if not faults.is_empty() { fail Rejected { faults } }
+  Schedule { table }
+}
+
+fn overloaded_frames(table: Table) -> List<Fault> {
+  claim result.is_empty()
+    == every frame in table.frames { critical_budget(table, frame) <= table.minor }
+
+  var faults = List<Fault>()
+  for position, frame in table.frames {
+    load = table.critical_load(frame)
+    if load > table.minor { faults.push(:overloaded(position, load)) }
+  }
+
+  faults
+}
+
+// Finds the first period in which a critical task isn't listed exactly once.
+fn period_fault(table: Table, id: TaskId) -> Fault? {
+  require id < table.tasks.size
+  claim (result is none) == keeps_period(table, id)
+
+  :critical(period) = table.tasks[id].kind else return none
+  if table.frames.size % period != 0 { return :uneven_period(id) }
+  for first in 0..table.frames.size - period + 1 {
+    if first % period != 0 { continue }
+    count = table.frames[first..first + period].sum(frame => frame.count(listed => listed == id))
+    if count != 1 { return :off_period(id, first, first + period - 1, count) }
+  }
+
+  none
+}
+
+pub fn Table.critical_load(self, frame: [TaskId]) -> Total {
+  claim result == critical_budget(self, frame)
+
+  var load: i128 = 0
+  for id in frame {
+    if @tasks[id].kind is :critical(_) { load += @tasks[id].budget }
+  }
+
+  load
+}
+
+pub fn Table.describe(self, fault: Fault) -> Text {
+  match fault {
+    :overloaded(frame, load) => "minor frame {frame} has {micros.text(load)} of critical budgets, "
+      + "but lasts {micros.text(@minor)}"
+    :uneven_period(id) => "the period of {@tasks[id].name} doesn't divide the major frame"
+    :off_period(id, first, last, count) => {
+      span = if first == last { "frame {first}" } else { "frames {first}-{last}" }
+      "{@tasks[id].name} has to be listed once in minor {span}, but is listed {count} times"
+    }
+  }
+}
