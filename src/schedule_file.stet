@@ -1,0 +1,127 @@
+// Reads a schedule file. Its lines may come in any order, and the frames run as they're listed.
+//
+//   minor 10ms
+//   major 20ms
+//   task pid critical 4ms every 20ms
+//   task log optional 3ms
+//   frame pid log
+//   frame log
+import ./lines { Mistake }
+import ./schedule { Kind, Positive, Table, Task, TaskId }
+
+table Keyword {
+  minor
+  major
+  task
+  frame
+}
+
+// A line that isn't blank, with the words that follow its keyword.
+data Statement { line: Int, keyword: Keyword, words: List<Str> }
+
+const name_characters = ascii_set_where(c => c is 'a'..='z' | 'A'..='Z' | '0'..='9' | '_' | '-')
+
+pub fn parse(bytes: [u8]) -> Table {
+  statements = read_statements(bytes)
+  minor = read_length(statements, :minor)
+  major = read_length(statements, :major)
+
+  var tasks = List<Task>(), ids = Map<Text, TaskId>()
+  for statement in statements {
+    if statement.keyword is not :task { continue }
+    task = read_task(statement, minor)
+    if ids.has(task.name) {
+      fail statement.mistake("there's already a task named {task.name}")
+    }
+
+    ids[task.name] = tasks.size
+    tasks.push(task)
+  }
+
+  var frames = List<List<TaskId>>()
+  for statement in statements {
+    if statement.keyword is :frame { frames.push(read_frame(statement, ids)) }
+  }
+
+  if major % minor != 0 {
+    fail Mistake { line: none, message: "the major frame isn't a whole number of minor frames" }
+  }
+
+  if frames.size != major / minor {
+    needed = (major / minor).with_noun("frame line", "frame lines")
+    fail Mistake { line: none, message: "the major frame needs {needed}, but has {frames.size}" }
+  }
+
+  Table { minor, tasks, frames }
+}
+
+fn read_statements(bytes: [u8]) -> List<Statement> {
+  var statements = List<Statement>(), line = 0
+  for text in bytes.split('\n') {
+    line += 1
+    words = lines.content(line, text).words().list()
+    first = words.first() else continue
+    keyword = Keyword.from_name(first)
+      else fail Mistake { line, message: "expected minor, major, task or frame, but got '{first}'" }
+    statements.push(Statement { line, keyword, words: words[1..] })
+  }
+
+  statements
+}
+
+// Finds the one line that gives the length of the minor or the major frame.
+fn read_length(statements: [Statement], keyword: Keyword) -> Positive {
+  var length: Positive? = none
+  for statement in statements {
+    if statement.keyword != keyword { continue }
+    if length is not none { fail statement.mistake("{keyword.name} is given twice") }
+    [word] = statement.words else fail statement.mistake("expected '{keyword.name} LENGTH'")
+    length = Positive.of(lines.read_time(statement.line, word))
+    if length is none { fail statement.mistake("a frame's length can't be zero") }
+  }
+
+  length else fail Mistake { line: none, message: "there's no '{keyword.name} LENGTH' line" }
+}
+
+fn read_task(statement: Statement, minor: Positive) -> Task {
+  (name, budget, kind) = match statement.words {
+    [name, "optional", budget] => (name, budget, Kind.optional)
+    [name, "critical", budget, "every", period] =>
+      (name, budget, Kind.critical(read_period(statement, period, minor)))
+    else => fail statement.mistake(
+      "expected 'task NAME critical BUDGET every PERIOD' or 'task NAME optional BUDGET'"
+    )
+  }
+
+  if name.skip(0, name_characters) < name.size {
+    fail statement.mistake("a task's name can only have ASCII letters, digits, _ and -")
+  }
+
+  Task { name, budget: lines.read_time(statement.line, budget), kind }
+}
+
+// Returns the period as a number of minor frames.
+fn read_period(statement: Statement, word: Str, minor: Positive) -> Positive {
+  time = lines.read_time(statement.line, word)
+  if time == 0 or time % minor != 0 {
+    fail statement.mistake("a period has to be one or more whole minor frames")
+  }
+
+  time / minor
+}
+
+fn read_frame(statement: Statement, ids: Map<Text, TaskId>) -> List<TaskId> {
+  var frame = Set<TaskId>()
+  for name in statement.words {
+    id = ids.get(name) else fail statement.mistake("there's no task named '{name}'")
+    if frame.has(id) {
+      fail statement.mistake("{name} is listed twice in this frame")
+    }
+
+    frame.add(id)
+  }
+
+  frame.keys()
+}
+
+fn Statement.mistake(self, message: Str) -> Mistake { Mistake { line: @line, message } }
