@@ -105,6 +105,13 @@ pub fn Table.critical_load(self, frame: [TaskId]) -> Total {
   load
 }
 
+// Adds up all of a frame's budgets, critical and optional.
+pub fn Table.full_load(self, frame: [TaskId]) -> Total {
+  var load: i128 = 0
+  for id in frame { load += @tasks[id].budget }
+  load
+}
+
 pub fn Table.describe(self, fault: Fault) -> Text {
   match fault {
     :overloaded(frame, load) => "minor frame {frame} has {micros.text(load)} of critical budgets, "
