@@ -1,6 +1,7 @@
 // The frame table, and the check that it has to pass before it can run.
 import ./micros { Micros, Total }
 
+pub type Count = Int where it >= 0
 pub type Positive = Int where it > 0
 
 // A critical task's period is a number of minor frames.
@@ -93,6 +94,9 @@ fn period_fault(table: Table, id: TaskId) -> Fault? {
 
   none
 }
+
+// Returns the tasks of a run's nth minor frame. The major frame repeats forever.
+pub fn Table.tasks_in(self, frame: Count) -> [TaskId] { @frames[frame % @frames.size] }
 
 pub fn Table.critical_load(self, frame: [TaskId]) -> Total {
   claim result == critical_budget(self, frame)

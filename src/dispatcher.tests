@@ -1,0 +1,58 @@
+import ./schedule_file
+
+// Two frames of 10 ms. The order of the tasks is the order of the times that `run` takes.
+fn example() -> Dispatcher {
+  text = """
+    minor 10ms
+    major 20ms
+    task log optional 3ms
+    task sense critical 2ms every 10ms
+    task pid critical 4ms every 20ms
+    frame log sense pid
+    frame sense log
+    """
+  Dispatcher(Schedule(schedule_file.parse(text)))
+}
+
+fn Dispatcher.run(edit self, took: [Micros]) -> List<Fate> {
+  var outcomes = outcome_buffer(@schedule.table)
+  frame = @dispatch(took, edit outcomes)
+  outcomes[..@schedule.table.tasks_in(frame.number).size].map(outcome => outcome.fate)
+}
+
+test "a frame that ends just on its deadline hasn't overrun" {
+  var dispatcher = example()
+  expect dispatcher.run([4000, 2000, 4000]) == [:ran(4000, 0), :ran(2000, 0), :ran(4000, 0)]
+  expect dispatcher.run([3000, 2000, 0]) == [:ran(2000, 0), :ran(3000, 0)]
+  expect dispatcher.overruns == 0
+}
+
+test "the smallest overrun sheds the next frame's optional work, and then it comes back" {
+  var dispatcher = example()
+  expect not dispatcher.run([4001, 2000, 4000]).has(:shed)
+  expect dispatcher.lateness == 1
+  expect dispatcher.run([3000, 2000, 0]) == [:ran(2000, 0), :shed]
+  expect dispatcher.lateness == 0
+  expect not dispatcher.run([3000, 2000, 4000]).has(:shed)
+}
+
+test "a long overrun delays the critical tasks, but each of them still runs" {
+  var dispatcher = example()
+  expect dispatcher.run([19_000, 2000, 4000])
+    == [:ran(19_000, 0), :ran(2000, 11_000), :ran(4000, 5000)]
+  expect dispatcher.run([3000, 2000, 4000]) == [:ran(2000, 7000), :shed]
+
+  // pid ends after this frame's deadline, but its period has another frame to go.
+  expect dispatcher.run([3000, 1000, 4000]) == [:shed, :ran(1000, 0), :ran(4000, 0)]
+  expect dispatcher.run([3000, 2000, 4000]) == [:ran(2000, 0), :shed]
+  expect dispatcher.lateness == 0 and dispatcher.cause == 0
+  expect dispatcher.overruns == 3 and dispatcher.worst_overrun == 15_000
+  expect dispatcher.tallies == [Tally { shed: 3 }, Tally { late: 2 }, Tally { late: 1 }]
+}
+
+test "the longest times don't overflow the clock" {
+  var dispatcher = example()
+  longest = Int.max_value()
+  for _ in 0..2 { _ = dispatcher.run([longest, longest, longest]) }
+  expect dispatcher.lateness == i128(longest) * 4 - 20_000
+}
