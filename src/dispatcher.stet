@@ -4,6 +4,7 @@
 // optional tasks. The schedule has *recovered* once a frame ends by its deadline again.
 import ./micros { Micros, Total }
 import ./schedule { Count, Schedule, Table, TaskId, critical_budget }
+import ./timings { Timings }
 
 pub data Tally { shed: Count = 0, late: Count = 0 }
 
@@ -56,10 +57,9 @@ pub spec fn work(table: Table, tasks: [TaskId], took: [Micros], is_shedding: Boo
   })
 }
 
-// Runs the next frame, in which task `id` takes `took[id]` if it runs. What became of each of the
-// frame's tasks is written to the start of `outcomes`.
-pub fn Dispatcher.dispatch(edit self, took: [Micros], edit outcomes: [Outcome]) -> Frame {
-  require took.size == @schedule.table.tasks.size
+// Runs the next frame, and writes what became of each of its tasks to the start of `outcomes`.
+pub fn Dispatcher.dispatch(edit self, timings: Timings, edit outcomes: [Outcome]) -> Frame {
+  require timings.took.size == @schedule.table.tasks.size
   require outcomes.size >= @schedule.table.tasks_in(@frame).size
   claim never allocates
   claim never frees
@@ -67,6 +67,7 @@ pub fn Dispatcher.dispatch(edit self, took: [Micros], edit outcomes: [Outcome]) 
 
   spec table = (old @schedule).table
   spec listed = table.tasks_in(old @frame)
+  spec took = timings.in_frame(old @schedule, old @frame)
   spec was_late = old @lateness > 0
 
   // Frames follow each other, with none left out.
@@ -93,6 +94,7 @@ pub fn Dispatcher.dispatch(edit self, took: [Micros], edit outcomes: [Outcome]) 
   started_late = @lateness
   var clock: i128 = started_late  // The time since this frame was due to start.
   tasks = @schedule.table.tasks_in(@frame)
+  times = timings.in_frame(@schedule, @frame)
   for at, id in tasks {
     invariant clock == started_late + work(table, listed[..at], took, was_late)
 
@@ -100,10 +102,10 @@ pub fn Dispatcher.dispatch(edit self, took: [Micros], edit outcomes: [Outcome]) 
       @tallies[id].shed += 1
       outcomes[at] = Outcome { task: id, fate: :shed }
     } else {
-      clock += took[id]
+      clock += times[id]
       late_by = time_past_period(@schedule.table, id, @frame, clock)
       if late_by > 0 { @tallies[id].late += 1 }
-      outcomes[at] = Outcome { task: id, fate: :ran(took[id], late_by) }
+      outcomes[at] = Outcome { task: id, fate: :ran(times[id], late_by) }
     }
   }
 

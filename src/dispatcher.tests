@@ -16,7 +16,7 @@ fn example() -> Dispatcher {
 
 fn Dispatcher.run(edit self, took: [Micros]) -> List<Fate> {
   var outcomes = outcome_buffer(@schedule.table)
-  frame = @dispatch(took, edit outcomes)
+  frame = @dispatch(Timings { last: @frame, took }, edit outcomes)
   outcomes[..@schedule.table.tasks_in(frame.number).size].map(outcome => outcome.fate)
 }
 

@@ -3,17 +3,18 @@
 import ./dispatcher { Dispatcher, outcome_buffer }
 import ./micros { Micros }
 import ./schedule { Positive, TaskId, keeps_period, listings }
+import ./timings { Timings }
 
 // Dispatches one period of a critical task, and counts the times that the task ran. The dispatcher
-// may be in any state, and `timings` may give each frame's tasks any times at all.
+// may be in any state, and `times` may give each frame's tasks any times at all.
 pub fn count_runs_in_period(
   edit dispatcher: Dispatcher,
   id: TaskId,
   period: Positive,
-  timings: [List<Micros>],
+  times: [List<Micros>],
 ) -> Int {
   require dispatcher.schedule.table.tasks.get(id)?.kind == :critical(period)
-  require dispatcher.frame % period == 0, timings.size == period
+  require dispatcher.frame % period == 0, times.size == period
   claim result == 1
 
   table = copy dispatcher.schedule.table
@@ -23,12 +24,12 @@ pub fn count_runs_in_period(
   proof period_is_inside_major_frame(start, period, table.frames.size)
 
   var outcomes = outcome_buffer(table), runs = 0
-  for done, took in timings {
+  for done, took in times {
     invariant dispatcher.frame == start + done and dispatcher.schedule.table == table
     invariant runs == listings(table.frames[first..first + done], id)
 
     prove dispatcher.frame % table.frames.size == first + done
-    frame = dispatcher.dispatch(took, edit outcomes)
+    frame = dispatcher.dispatch(Timings { last: dispatcher.frame, took }, edit outcomes)
     runs += outcomes[..table.tasks_in(frame.number).size].count(
       outcome => outcome.task == id and outcome.fate is :ran(_, _)
     )

@@ -18,8 +18,9 @@ pub data Table { minor: Positive, tasks: List<Task>, frames: List<List<TaskId>> 
   where frames.size > 0, frames.all(frame => frame.all(id => id < tasks.size))
 
 // A table that has passed the check.
-pub type Schedule { pub readonly table: Table }
+pub type Schedule { pub readonly table: Table, pub readonly budgets: List<Micros> }
   claim is_sound(@table)
+  claim @budgets == @table.tasks.map(task => task.budget)
 
 pub type Fault =
   | overloaded(frame: Size, load: Total)  // The critical budgets alone don't fit.
@@ -63,7 +64,7 @@ pub fn Schedule.new(table: Table) -> Schedule {
   }
 
   if not faults.is_empty() { fail Rejected { faults } }
-  Schedule { table }
+  Schedule { table, budgets: table.tasks.map(task => task.budget) }
 }
 
 fn overloaded_frames(table: Table) -> List<Fault> {
