@@ -4,42 +4,39 @@ import io
 import system
 import ./lines { Mistake }
 import ./overview
+import ./run { Run }
 import ./schedule { Schedule }
 import ./schedule_file
+import ./timings { Timings }
+import ./trace
 
-// Checks a cyclic executive's frame table.
+// Checks a cyclic executive's frame table, and runs it.
 type Command =
   | check(schedule: cli.File)  // check a table, and show how full its frames are
+  | replay(schedule: cli.File, trace: cli.FileOrDash)  // run it on a recorded trace
 
 Command is cli.Cli
 
-type Failure = refused(messages: List<Text>) | unreadable(Text)
+type Failure = refused(messages: List<Text>) | unreadable(Text) | output_lost(io.Error)
 
 fn main() -> u8 {
   command = cli.read<Command>("cyclic") catch e { return cli.report(e) }
-  io.with_stdout(print => run(command, print)) catch e {
+  io.with_stdout(add => {
+    execute(command, bytes => add(bytes) catch e { fail Failure.output_lost(e) })
+  }) catch e {
     return match e {
-      Failure(:refused(messages)) => {
-        for message in messages { complain(message) }
-        1
-      }
-      Failure(:unreadable(message)) => {
-        complain(message)
-        2
-      }
-      io.Error(reason) => {
-        complain("the output is incomplete: {reason.text()}")
-        3
-      }
+      Failure(failure) => report_failure(failure)
+      io.Error(reason) => report_failure(:output_lost(reason))
     }
   }
 
   0
 }
 
-fn run(command: Command, print: fn([u8]) fails io.Error) {
+fn execute(command: Command, print: fn([u8]) fails Failure) {
   match command {
     :check(file) => print(overview.text(load_schedule(file).table))
+    :replay(file, trace_file) => replay(load_schedule(file), trace_file, print)
   }
 }
 
@@ -54,9 +51,40 @@ fn load_schedule(file: cli.File) -> Schedule {
   checked
 }
 
+// Each line is run as it's read, so a trace can be of any length.
+fn replay(checked: Schedule, file: cli.FileOrDash, print: fn([u8]) fails Failure) {
+  var replayed = Run(checked), reader = trace.Reader(checked), stretch = Timings(checked)
+  io.reader_or_stdin(file.path()).each_line(line => {
+    has_frame = reader.read(checked, line, edit stretch) catch e { fail refusal(file.text(), e) }
+    if has_frame { replayed.advance(stretch, print) }
+  }) catch io.Error(e) {
+    fail Failure.unreadable("{e}")
+  }
+
+  replayed.finish(print)
+}
+
 fn refusal(file_name: Str, mistake: Mistake) -> Failure {
   place = if mistake.line is some(line) { "{file_name}:{line}" } else { "{file_name}" }
   :refused(["{place}: {mistake.message}"])
+}
+
+// Says what went wrong, and returns the exit code.
+fn report_failure(failure: Failure) -> u8 {
+  match failure {
+    :refused(messages) => {
+      for message in messages { complain(message) }
+      1
+    }
+    :unreadable(message) => {
+      complain(message)
+      2
+    }
+    :output_lost(reason) => {
+      complain("the output is incomplete: {reason.text()}")
+      3
+    }
+  }
 }
 
 // Prints a line on standard error, with any control characters escaped.

@@ -2,10 +2,12 @@
 import server/scenarios { CommandResult, run_command, start_command, write_file }
 
 const kiln: [u8] = embed "../examples/kiln.schedule"
+const kiln_trace: [u8] = embed "../examples/kiln.trace"
 
 fn with_tool(scene: fn()) {
   scenarios.run(main, autostart: false, () => {
     write_file("kiln", kiln)
+    write_file("trace", kiln_trace)
     scene()
   })
 }
@@ -62,10 +64,57 @@ test "a mistake in a schedule file is placed, and its control characters are esc
   })
 }
 
+test "replay reports what ran, what was shed and why" with scenarios {
+  stdout = """
+    frame 0 at 0us: ran sense 1.9ms, pid 3.75ms, display 2.6ms
+    frame 1 at 10ms: ran sense 2ms, safety 3ms, log 4ms
+    frame 2 at 20ms: ran sense 2ms, pid 4ms, display 3ms
+    frame 3 at 30ms: ran sense 2ms, log 21ms; overran by 13ms
+    frame 4 at 40ms: started 13ms late; ran sense 2ms (5ms past its period), pid 4ms; shed display because frame 3 overran; overran by 9ms
+    frame 5 at 50ms: started 9ms late; ran sense 2ms (1ms past its period), safety 3ms; shed log because frame 3 overran; overran by 4ms
+    frame 6 at 60ms: started 4ms late; ran sense 2ms, pid 4ms; shed display because frame 3 overran; recovered
+    frame 7 at 70ms: ran sense 2ms, log 4ms
+    frame 8 at 80ms: ran sense 2ms, pid 4ms, display 3ms
+    frame 9 at 90ms: ran sense 2ms, safety 3ms, log 4ms
+
+    10 frames, 3 overruns, the worst by 13ms, recovered
+    task     kind      ran  shed  late
+    sense    critical   10     0     2
+    pid      critical    5     0     0
+    safety   critical    3     0     0
+    display  optional    3     2     0
+    log      optional    4     1     0
+
+    """
+  with_tool(() => {
+    expect run_command("replay kiln trace") == CommandResult { stdout }
+    expect run_command("replay kiln -", input: kiln_trace) == CommandResult { stdout }
+  })
+}
+
+test "the summary covers an empty trace, and one that ends late" with scenarios {
+  with_tool(() => {
+    expect run_command("replay kiln -").stdout.starts_with("\n0 frames, no overruns\n")
+    expect run_command("replay kiln -", input: "0 pid=6ms").stdout
+      .contains("\n1 frame, 1 overrun, the worst by 1ms, still 1ms late\n")
+  })
+}
+
+test "a mistake in a trace ends the report there, with no summary" with scenarios {
+  with_tool(() => {
+    expect run_command("replay kiln -", input: "0\n1 pid=1ms\n2") == CommandResult {
+      exit_code: 1,
+      stdout: "frame 0 at 0us: ran sense 2ms, pid 4ms, display 3ms\n",
+      stderr: "cyclic: -:2: pid isn't scheduled in frame 1\n",
+    }
+  })
+}
+
 test "a missing file or a wrong command line exits with 2" with scenarios {
   with_tool(() => {
     expect run_command("check x")
       == CommandResult { exit_code: 2, stderr: "cyclic: \"x\": no such file or folder\n" }
+    expect run_command("replay kiln x") == run_command("check x")
     expect run_command("check").exit_code == 2
     expect run_command("--help").stdout.contains("usage")
   })
