@@ -3,10 +3,12 @@ import cli
 import io
 import system
 import ./lines { Mistake }
+import ./micros
 import ./overview
 import ./run { Run }
-import ./schedule { Schedule }
+import ./schedule { Positive, Schedule }
 import ./schedule_file
+import ./simulation { SpikeTooLong, Spikes }
 import ./timings { Timings }
 import ./trace
 
@@ -14,10 +16,19 @@ import ./trace
 type Command =
   | check(schedule: cli.File)  // check a table, and show how full its frames are
   | replay(schedule: cli.File, trace: cli.FileOrDash)  // run it on a recorded trace
+  | simulate(schedule: cli.File, SimulateOptions)  // run it on a simulated clock
+
+data SimulateOptions {
+  frames: Positive,        // how many minor frames to run
+  spike_every: Positive?,  // make one task exceed its budget in every N frames
+  spike_up_to: Text?,      // the most that it's exceeded by, such as 25ms (default: a minor frame)
+  seed: Int = 1,           // chooses the spikes
+} where spike_up_to is none or spike_every is not none, "--spike-up-to needs --spike-every"
 
 Command is cli.Cli
+SimulateOptions is cli.Cli { spike_up_to as "--spike-up-to TIME" }
 
-type Failure = refused(messages: List<Text>) | unreadable(Text) | output_lost(io.Error)
+type Failure = refused(messages: List<Text>) | cannot_run(Text) | output_lost(io.Error)
 
 fn main() -> u8 {
   command = cli.read<Command>("cyclic") catch e { return cli.report(e) }
@@ -37,11 +48,12 @@ fn execute(command: Command, print: fn([u8]) fails Failure) {
   match command {
     :check(file) => print(overview.text(load_schedule(file).table))
     :replay(file, trace_file) => replay(load_schedule(file), trace_file, print)
+    :simulate(file, options) => simulate(load_schedule(file), options, print)
   }
 }
 
 fn load_schedule(file: cli.File) -> Schedule {
-  bytes = io.read(file.path()) catch e { fail Failure.unreadable("{e}") }
+  bytes = io.read(file.path()) catch e { fail Failure.cannot_run("{e}") }
   table = schedule_file.parse(bytes) catch mistake { fail refusal(file.text(), mistake) }
   checked = Schedule(table) catch rejected {
     fail Failure.refused(rejected.faults.map(fault => "{file.text()}: {table.describe(fault)}"))
@@ -58,10 +70,35 @@ fn replay(checked: Schedule, file: cli.FileOrDash, print: fn([u8]) fails Failure
     has_frame = reader.read(checked, line, edit stretch) catch e { fail refusal(file.text(), e) }
     if has_frame { replayed.advance(stretch, print) }
   }) catch io.Error(e) {
-    fail Failure.unreadable("{e}")
+    fail Failure.cannot_run("{e}")
   }
 
   replayed.finish(print)
+}
+
+fn simulate(checked: Schedule, options: SimulateOptions, print: fn([u8]) fails Failure) {
+  var simulated = Run(checked)
+  spikes = options.spikes(checked)
+  simulation.each_stretch(
+    checked,
+    options.frames,
+    spikes,
+    stretch => simulated.advance(stretch, print),
+  ) catch SpikeTooLong(_) {
+    fail Failure.cannot_run("a budget with the longest spike is more than a time can hold")
+  }
+
+  simulated.finish(print)
+}
+
+fn SimulateOptions.spikes(self, checked: Schedule) -> Spikes? {
+  window = try @spike_every
+  text = @spike_up_to else return Spikes { window, longest: checked.table.minor, seed: @seed }
+  if micros.parse(text) is some(longest) and longest > 0 {
+    return Spikes { window, longest, seed: @seed }
+  }
+
+  fail Failure.cannot_run("--spike-up-to needs a time above zero, such as 250us, 1.5ms or 2s")
 }
 
 fn refusal(file_name: Str, mistake: Mistake) -> Failure {
@@ -76,7 +113,7 @@ fn report_failure(failure: Failure) -> u8 {
       for message in messages { complain(message) }
       1
     }
-    :unreadable(message) => {
+    :cannot_run(message) => {
       complain(message)
       2
     }

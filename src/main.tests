@@ -110,6 +110,34 @@ test "a mistake in a trace ends the report there, with no summary" with scenario
   })
 }
 
+test "simulate gives each task its budget, unless it's asked for spikes" with scenarios {
+  with_tool(() => {
+    expect run_command("simulate kiln --frames 6") == run_command("replay kiln -", input: "5")
+
+    spiky = "simulate kiln --frames 40 --spike-every 10 --spike-up-to 1s"
+    expect run_command(spiky).stdout.contains("shed log because")
+    expect run_command(spiky) == run_command("{spiky} --seed 1")
+    expect run_command(spiky) != run_command("{spiky} --seed 2")
+  })
+}
+
+test "simulate refuses options that make no sense" with scenarios {
+  options = each(
+    "",
+    "--frames 0",
+    "--frames 1 --spike-every 0",
+    "--frames 1 --spike-up-to 1ms",
+    "--frames 1 --spike-every 1 --spike-up-to 0ms",
+    "--frames 1 --spike-every 1 --spike-up-to 5",
+    "--frames 1 --spike-every 1 --spike-up-to 9223372036854775807us",
+  )
+
+  with_tool(() => {
+    result = run_command("simulate kiln {options}")
+    expect result.exit_code == 2 and result.stdout == ""
+  })
+}
+
 test "a missing file or a wrong command line exits with 2" with scenarios {
   with_tool(() => {
     expect run_command("check x")

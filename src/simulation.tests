@@ -1,0 +1,49 @@
+import ./schedule_file
+
+type Small = Int where 1 <= it <= 40
+
+fn example() -> Schedule {
+  tasks = "task a optional 10us\ntask b optional 20us"
+  Schedule(schedule_file.parse("minor 1s\nmajor 2s\n{tasks}\nframe a b\nframe b"))
+}
+
+// Returns each frame's time over its budgets.
+fn extra_times(frames: Positive, spikes: Spikes?) -> List<Int> {
+  checked = example()
+  var extras = List<Int>()
+  each_stretch(checked, frames, spikes, stretch => {
+    expect stretch.last >= extras.size
+    for frame in extras.size..=stretch.last {
+      took = stretch.in_frame(checked, frame)
+      extras.push(checked.table.tasks_in(frame).sum(id => took[id] - checked.budgets[id]))
+    }
+  })
+
+  extras
+}
+
+test "without spikes, each task takes its budget" { expect extra_times(3, none) == [0, 0, 0] }
+
+test "each window has one spike" (frames: Small, window: Small, longest: Small, seed: Int) {
+  extras = extra_times(frames, Spikes { window, longest, seed })
+  expect extras.size == frames and extras.all(extra => 0 <= extra <= longest)
+  for chunk in extras.chunks(window) {
+    count = chunk.count(extra => extra > 0)
+    expect count == 1 or (count == 0 and chunk.size < window)
+  }
+}
+
+test "a seed gives the same run each time, however long it goes on" {
+  spikes = Spikes { window: 4, longest: 1000, seed: 1 }
+  expect extra_times(30, spikes) == extra_times(50, spikes)[..30]
+  expect extra_times(30, spikes) != extra_times(30, Spikes { ..spikes, seed: 2 })
+}
+
+test "the largest numbers don't overflow" (seed: Int) {
+  largest = Int.max_value()
+  var last = 0
+  spikes = Spikes { window: largest - 1, longest: largest - 20, seed }
+  each_stretch(example(), largest, spikes, stretch => { last = stretch.last })
+  expect last == largest - 1
+  expect extra_times(1, Spikes { ..spikes, longest: largest - 19 }) fails SpikeTooLong {}
+}
