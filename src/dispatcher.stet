@@ -2,6 +2,8 @@
 //
 // A frame *overruns* if it ends after its deadline. The next one then starts late, and sheds its
 // optional tasks. The schedule has *recovered* once a frame ends by its deadline again.
+part fast
+
 import ./micros { Micros, Total }
 import ./schedule { Count, Schedule, Table, TaskId, critical_budget }
 import ./timings { Timings }

@@ -56,3 +56,15 @@ test "the longest times don't overflow the clock" {
   for _ in 0..2 { _ = dispatcher.run([longest, longest, longest]) }
   expect dispatcher.lateness == i128(longest) * 4 - 20_000
 }
+
+test "the fast mode stops at a frame whose own budgets overrun it" {
+  text = "minor 1s\nmajor 4s\ntask a optional 1.5s\nframe\nframe\nframe a\nframe"
+  var state = Dispatcher(Schedule(schedule_file.parse(text)))
+  var outcomes = outcome_buffer(state.schedule.table), incidents = List<Int>()
+  stretch = Timings { last: 10, took: [1_000_000] }
+  while run_to_incident(edit state, stretch, edit outcomes) is some(frame) {
+    incidents.push(frame.number)
+  }
+
+  expect incidents == [2, 3, 6, 7] and state.frame == 11
+}

@@ -15,10 +15,15 @@ import ./trace
 // Checks a cyclic executive's frame table, and runs it.
 type Command =
   | check(schedule: cli.File)  // check a table, and show how full its frames are
-  | replay(schedule: cli.File, trace: cli.FileOrDash)  // run it on a recorded trace
+  | replay(schedule: cli.File, trace: cli.FileOrDash, ReplayOptions)  // run it on a recorded trace
   | simulate(schedule: cli.File, SimulateOptions)  // run it on a simulated clock
 
+data ReplayOptions {
+  fast: Bool,  // skip over the frames where nothing overran
+}
+
 data SimulateOptions {
+  fast: Bool,              // skip over the frames where nothing overran
   frames: Positive,        // how many minor frames to run
   spike_every: Positive?,  // make one task exceed its budget in every N frames
   spike_up_to: Text?,      // the most that it's exceeded by, such as 25ms (default: a minor frame)
@@ -26,6 +31,7 @@ data SimulateOptions {
 } where spike_up_to is none or spike_every is not none, "--spike-up-to needs --spike-every"
 
 Command is cli.Cli
+ReplayOptions is cli.Cli
 SimulateOptions is cli.Cli { spike_up_to as "--spike-up-to TIME" }
 
 type Failure = refused(messages: List<Text>) | cannot_run(Text) | output_lost(io.Error)
@@ -47,7 +53,7 @@ fn main() -> u8 {
 fn execute(command: Command, print: fn([u8]) fails Failure) {
   match command {
     :check(file) => print(overview.text(load_schedule(file).table))
-    :replay(file, trace_file) => replay(load_schedule(file), trace_file, print)
+    :replay(file, trace_file, options) => replay(load_schedule(file), trace_file, options, print)
     :simulate(file, options) => simulate(load_schedule(file), options, print)
   }
 }
@@ -64,8 +70,15 @@ fn load_schedule(file: cli.File) -> Schedule {
 }
 
 // Each line is run as it's read, so a trace can be of any length.
-fn replay(checked: Schedule, file: cli.FileOrDash, print: fn([u8]) fails Failure) {
-  var replayed = Run(checked), reader = trace.Reader(checked), stretch = Timings(checked)
+fn replay(
+  checked: Schedule,
+  file: cli.FileOrDash,
+  options: ReplayOptions,
+  print: fn([u8]) fails Failure,
+) {
+  var replayed = Run(checked, options.fast)
+  var reader = trace.Reader(checked)
+  var stretch = Timings(checked)
   io.reader_or_stdin(file.path()).each_line(line => {
     has_frame = reader.read(checked, line, edit stretch) catch e { fail refusal(file.text(), e) }
     if has_frame { replayed.advance(stretch, print) }
@@ -77,7 +90,7 @@ fn replay(checked: Schedule, file: cli.FileOrDash, print: fn([u8]) fails Failure
 }
 
 fn simulate(checked: Schedule, options: SimulateOptions, print: fn([u8]) fails Failure) {
-  var simulated = Run(checked)
+  var simulated = Run(checked, options.fast)
   spikes = options.spikes(checked)
   simulation.each_stretch(
     checked,

@@ -138,6 +138,34 @@ test "simulate refuses options that make no sense" with scenarios {
   })
 }
 
+test "the fast mode gives each quiet stretch one line" with scenarios {
+  with_tool(() => {
+    plain = run_command("replay kiln trace").stdout.lines().map(line => "{line}\n")
+    stdout = "frames 0-2: nothing overran\n{plain[3..7].join("")}"
+      + "frames 7-9: nothing overran\n{plain[10..].join("")}"
+    expect run_command("replay kiln trace --fast") == CommandResult { stdout }
+  })
+}
+
+test "the fast mode gets through the longest run at once" with scenarios {
+  stdout = """
+    frames 0-9223372036854775806: nothing overran
+
+    9,223,372,036,854,775,807 frames, no overruns
+    task     kind                      ran  shed  late
+    sense    critical  9223372036854775807     0     0
+    pid      critical  4611686018427387904     0     0
+    safety   critical  2305843009213693952     0     0
+    display  optional  4611686018427387904     0     0
+    log      optional  4611686018427387903     0     0
+
+    """
+  with_tool(() => {
+    expect run_command("simulate kiln --fast --frames {Int.max_value()}")
+      == CommandResult { stdout }
+  })
+}
+
 test "a missing file or a wrong command line exits with 2" with scenarios {
   with_tool(() => {
     expect run_command("check x")

@@ -4,6 +4,13 @@ import ./dispatcher { Dispatcher, Frame, Outcome }
 import ./micros
 import ./schedule { Count, Table }
 
+// Appends one line for the frames from `first` up to but not including `end`, if there are any.
+pub fn write_quiet(edit out: Text, first: Count, end: Count) {
+  if first == end { return }
+  if first + 1 == end { out.add("frame {first}") } else { out.add("frames {first}-{end - 1}") }
+  out.add(": nothing overran\n")
+}
+
 // Appends the line for the frame that has just been dispatched.
 pub fn write_frame(edit out: Text, state: Dispatcher, frame: Frame, buffer: [Outcome]) {
   table = state.schedule.table

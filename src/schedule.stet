@@ -18,7 +18,14 @@ pub data Table { minor: Positive, tasks: List<Task>, frames: List<List<TaskId>> 
   where frames.size > 0, frames.all(frame => frame.all(id => id < tasks.size))
 
 // A table that has passed the check.
-pub type Schedule { pub readonly table: Table, pub readonly budgets: List<Micros> }
+pub type Schedule {
+  pub readonly table: Table,
+  pub readonly budgets: List<Micros>,
+
+  // For each minor frame, the first from there on whose full budgets don't fit, or else the end of
+  // the major frame.
+  next_overbooked: List<Size>,
+}
   claim is_sound(@table)
   claim @budgets == @table.tasks.map(task => task.budget)
 
@@ -64,7 +71,28 @@ pub fn Schedule.new(table: Table) -> Schedule {
   }
 
   if not faults.is_empty() { fail Rejected { faults } }
-  Schedule { table, budgets: table.tasks.map(task => task.budget) }
+  budgets = table.tasks.map(task => task.budget)
+  Schedule { table, budgets, next_overbooked: find_overbooked(table) }
+}
+
+fn find_overbooked(table: Table) -> List<Size> {
+  var found = List.filled(table.frames.size, Size(0)), next = table.frames.size
+  for position in reverse 0..table.frames.size {
+    if table.full_load(table.frames[position]) > table.minor { next = position }
+    found[position] = next
+  }
+
+  found
+}
+
+// Moves on from frame `from`, past frames whose full budgets fit, as far as frame `limit`. If any
+// frame's don't fit, it also stops at the end of the major frame.
+pub fn Schedule.skip_fitting_frames(self, from: Count, limit: Count) -> Count {
+  require from <= limit
+
+  if @next_overbooked[0] == @table.frames.size { return limit }
+  position = from % @table.frames.size
+  from + min(@next_overbooked[position] - position, limit - from)
 }
 
 fn overloaded_frames(table: Table) -> List<Fault> {
