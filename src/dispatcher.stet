@@ -5,7 +5,7 @@
 part fast
 
 import ./micros { Micros, Total }
-import ./schedule { Count, Schedule, Table, TaskId, critical_budget }
+import ./schedule { Count, Schedule, Table, TaskId, critical_budget, full_budget }
 import ./timings { Timings }
 
 pub data Tally { shed: Count = 0, late: Count = 0 }
@@ -91,6 +91,14 @@ pub fn Dispatcher.dispatch(edit self, timings: Timings, edit outcomes: [Outcome]
   claim if was_late and keeps_critical_budgets(table, listed, took) {
     @lateness <= max(old @lateness - (table.minor - critical_budget(table, listed)), 0)
       and @lateness <= old @lateness
+  }
+
+  // A quiet frame changes nothing but the frame number.
+  claim if result.is_quiet() { identical(self, Dispatcher { ..old self, frame: @frame }) }
+
+  // A frame that starts on time and takes its budgets is quiet just if they fit.
+  claim if not was_late and old @frame != timings.last {
+    result.is_quiet() == (full_budget(table, listed) <= table.minor)
   }
 
   started_late = @lateness

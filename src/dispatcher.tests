@@ -60,11 +60,21 @@ test "the longest times don't overflow the clock" {
 test "the fast mode stops at a frame whose own budgets overrun it" {
   text = "minor 1s\nmajor 4s\ntask a optional 1.5s\nframe\nframe\nframe a\nframe"
   var state = Dispatcher(Schedule(schedule_file.parse(text)))
-  var outcomes = outcome_buffer(state.schedule.table), incidents = List<Int>()
+  var outcomes = outcome_buffer(state.schedule.table), dispatched = List<Int>()
   stretch = Timings { last: 10, took: [1_000_000] }
-  while run_to_incident(edit state, stretch, edit outcomes) is some(frame) {
-    incidents.push(frame.number)
+  while state.frame <= stretch.last {
+    skip_quiet_frames(edit state, stretch)
+    dispatched.push(state.dispatch(stretch, edit outcomes).number)
   }
 
-  expect incidents == [2, 3, 6, 7] and state.frame == 11
+  expect dispatched == [2, 3, 6, 7, 10] and state.overruns == 2
+}
+
+// The proof that the two agree leaves out any call on which the plain loop panics.
+test "the plain loop gets as far as the skip does" {
+  var plain = example(), fast = example()
+  stretch = Timings { last: 1001, took: [0, 0, 0] }
+  dispatch_quiet_frames(edit plain, stretch)
+  skip_quiet_frames(edit fast, stretch)
+  expect plain.frame == 1001 and plain == fast
 }

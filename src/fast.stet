@@ -4,40 +4,47 @@ part of dispatcher
 // Whether the frame neither overran nor started late, and so shed nothing.
 pub fn Frame.is_quiet(self) -> Bool { @started_late == 0 and @overrun == 0 }
 
-// Dispatches frame by frame, and stops after the first that isn't quiet. Returns none if it gets to
-// the end of the stretch without one.
-fn plain_run_to_incident(
-  edit state: Dispatcher,
-  timings: Timings,
-  edit outcomes: [Outcome],
-) -> Frame? {
-  while state.frame <= timings.last {
-    frame = state.dispatch(timings, edit outcomes)
-    if not frame.is_quiet() { return frame }
+// Dispatches frame by frame, and stops before the first that wouldn't be quiet, or else before the
+// last of the stretch. It tries each frame on a copy to find out.
+fn dispatch_quiet_frames(edit state: Dispatcher, timings: Timings) {
+  var outcomes = outcome_buffer(state.schedule.table)
+  while state.frame < timings.last {
+    var trial = copy state
+    if not trial.dispatch(timings, edit outcomes).is_quiet() { return }
+    state = trial
   }
-
-  none
 }
 
-// The same, but it jumps over the frames that start on time and take budgets that fit. A frame that
-// it returns has just been dispatched, so `outcomes` has that frame's.
-pub fn run_to_incident(
-  edit state: Dispatcher,
-  timings: Timings,
-  edit outcomes: [Outcome],
-) -> Frame? {
-  tested claim same as plain_run_to_incident except [outcomes]
+// Gets to the same state in one jump, however many frames that is.
+pub fn skip_quiet_frames(edit state: Dispatcher, timings: Timings) {
+  claim same as dispatch_quiet_frames
   claim never allocates
   claim never frees
 
-  while state.frame <= timings.last {
-    if state.lateness == 0 {
-      state.frame = state.schedule.skip_fitting_frames(state.frame, timings.last)
+  if state.lateness > 0 or state.frame >= timings.last { return }
+  next = state.schedule.first_overbooked(state.frame, timings.last)
+
+  // Each of those frames starts on time and fits, so the plain loop changes only the frame number.
+  spec table = state.schedule.table
+  prove every n in 0..next - state.frame + 1 {
+    identical(dispatch_quiet_frames.after(n).state, Dispatcher { ..state, frame: state.frame + n })
+  } by {
+    prove if n > 0 {
+      identical(dispatch_quiet_frames.after(n - 1).state, Dispatcher {
+        ..state,
+        frame: state.frame + n - 1,
+      })
     }
 
-    frame = state.dispatch(timings, edit outcomes)
-    if not frame.is_quiet() { return frame }
+    prove if n > 0 {
+      full_budget(table, table.tasks_in(state.frame + n - 1)) <= table.minor
+    }
+
+    prove if n > 0 { dispatch_quiet_frames.reaches(n) }
+    prove if n > 0 {
+      dispatch_quiet_frames.after(n).state.frame == state.frame + n
+    }
   }
 
-  none
+  state.frame = next
 }

@@ -1,5 +1,5 @@
 // A run of a schedule, which prints its report as it goes.
-import ./dispatcher { Dispatcher, Frame, Outcome, outcome_buffer, run_to_incident }
+import ./dispatcher { Dispatcher, Outcome, outcome_buffer, skip_quiet_frames }
 import ./report
 import ./schedule { Count, Schedule }
 import ./timings { Timings }
@@ -18,22 +18,17 @@ pub fn Run.new(schedule: Schedule, is_fast: Bool) -> Run {
 
 // Runs to the end of a stretch.
 pub fn Run.advance<E>(edit self, stretch: Timings, print: fn([u8]) fails E) {
-  while @next_to_report(stretch) is some(frame) {
+  while @dispatcher.frame <= stretch.last {
+    if @is_fast { skip_quiet_frames(edit @dispatcher, stretch) }
+    frame = @dispatcher.dispatch(stretch, edit @outcomes)
+    if @is_fast and frame.is_quiet() { continue }
+
     @text.clear()
     report.write_quiet(edit @text, @reported, frame.number)
     report.write_frame(edit @text, @dispatcher, frame, @outcomes)
     @reported = frame.number + 1
     print(@text)
   }
-}
-
-fn Run.next_to_report(edit self, stretch: Timings) -> Frame? {
-  if @dispatcher.frame > stretch.last { return none }
-  if @is_fast {
-    return run_to_incident(edit @dispatcher, stretch, edit @outcomes)
-  }
-
-  @dispatcher.dispatch(stretch, edit @outcomes)
 }
 
 pub fn Run.finish<E>(self, print: fn([u8]) fails E) {

@@ -28,6 +28,8 @@ pub type Schedule {
 }
   claim is_sound(@table)
   claim @budgets == @table.tasks.map(task => task.budget)
+  claim @next_overbooked.size == @table.frames.size
+  claim every from, next in @next_overbooked { is_next_overbooked(@table, from, next) }
 
 pub type Fault =
   | overloaded(frame: Size, load: Total)  // The critical budgets alone don't fit.
@@ -47,6 +49,20 @@ pub spec fn critical_budget(table: Table, frame: [TaskId]) -> Int {
   } else {
     0
   })
+}
+
+pub spec fn full_budget(table: Table, frame: [TaskId]) -> Int {
+  frame.sum(id => table.tasks.get(id)?.budget else 0)
+}
+
+pub spec fn is_overbooked(table: Table, position: Int) -> Bool {
+  table.frames.get(position) is some(frame) and full_budget(table, frame) > table.minor
+}
+
+spec fn is_next_overbooked(table: Table, from: Int, next: Int) -> Bool {
+  from <= next <= table.frames.size
+    and (next == table.frames.size or is_overbooked(table, next))
+    and every position in from..next { not is_overbooked(table, position) }
 }
 
 // Whether a task, if it's critical, is listed exactly once in each of its periods.
@@ -76,8 +92,14 @@ pub fn Schedule.new(table: Table) -> Schedule {
 }
 
 fn find_overbooked(table: Table) -> List<Size> {
+  claim result.size == table.frames.size
+  claim every from, next in result { is_next_overbooked(table, from, next) }
+
   var found = List.filled(table.frames.size, Size(0)), next = table.frames.size
   for position in reverse 0..table.frames.size {
+    invariant is_next_overbooked(table, position, next)
+    invariant every from in position..found.size { is_next_overbooked(table, from, found[from]) }
+
     if table.full_load(table.frames[position]) > table.minor { next = position }
     found[position] = next
   }
@@ -85,14 +107,32 @@ fn find_overbooked(table: Table) -> List<Size> {
   found
 }
 
-// Moves on from frame `from`, past frames whose full budgets fit, as far as frame `limit`. If any
-// frame's don't fit, it also stops at the end of the major frame.
-pub fn Schedule.skip_fitting_frames(self, from: Count, limit: Count) -> Count {
+// Returns the first of a run's frames, from `from` on, whose full budgets don't fit, or `limit` if
+// that comes sooner.
+pub fn Schedule.first_overbooked(self, from: Count, limit: Count) -> Count {
   require from <= limit
+  claim never panics
+  claim from <= result <= limit
+  claim every frame in from..result { not is_overbooked(@table, frame % @table.frames.size) }
+  claim result == limit or is_overbooked(@table, result % @table.frames.size)
 
-  if @next_overbooked[0] == @table.frames.size { return limit }
-  position = from % @table.frames.size
-  from + min(@next_overbooked[position] - position, limit - from)
+  size = @table.frames.size
+  if @next_overbooked[0] == size { return limit }
+
+  // If this major frame has no more of them, it's the first of the next major frame.
+  position = from % size
+  next = if @next_overbooked[position] < size {
+    @next_overbooked[position]
+  } else {
+    size + @next_overbooked[0]
+  }
+
+  prove every step in 0..next - position + 1 {
+    (from + step) % size
+      == if position + step < size { position + step } else { position + step - size }
+  }
+
+  from + min(next - position, limit - from)
 }
 
 fn overloaded_frames(table: Table) -> List<Fault> {
@@ -140,6 +180,8 @@ pub fn Table.critical_load(self, frame: [TaskId]) -> Total {
 
 // Adds up all of a frame's budgets, critical and optional.
 pub fn Table.full_load(self, frame: [TaskId]) -> Total {
+  claim result == full_budget(self, frame)
+
   var load: i128 = 0
   for id in frame { load += @tasks[id].budget }
   load
