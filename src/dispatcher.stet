@@ -85,6 +85,13 @@ pub fn Dispatcher.dispatch(edit self, timings: Timings, edit outcomes: [Outcome]
   // An overrun is always detected, and measured exactly.
   claim @lateness == max(old @lateness + work(table, listed, took, was_late) - table.minor, 0)
   claim @overruns == old @overruns + Int(@lateness > 0)
+  claim @worst_overrun == max(old @worst_overrun, @lateness)
+  claim @cause == if @lateness > 0 and not was_late { old @frame } else { old @cause }
+
+  // A task is marked late just if it's critical, and ends after its period does by the clock.
+  claim every at in 0..listed.size {
+    (outcomes[at].fate is :ran(_, late_by) and late_by > 0) == ends_late(old self, took, at)
+  }
 
   // However long the optional tasks would take, a late frame wins back all of its spare time if
   // its critical tasks keep to their budgets. Those fit, so it never falls further behind.
@@ -107,6 +114,9 @@ pub fn Dispatcher.dispatch(edit self, timings: Timings, edit outcomes: [Outcome]
   times = timings.in_frame(@schedule, @frame)
   for at, id in tasks {
     invariant clock == started_late + work(table, listed[..at], took, was_late)
+    invariant every done in 0..at {
+      (outcomes[done].fate is :ran(_, past) and past > 0) == ends_late(old self, took, done)
+    }
 
     if started_late > 0 and @schedule.table.tasks[id].kind is :optional {
       @tallies[id].shed += 1
@@ -128,6 +138,17 @@ pub fn Dispatcher.dispatch(edit self, timings: Timings, edit outcomes: [Outcome]
 
   @frame += 1
   Frame { number: @frame - 1, started_late, overrun: @lateness }
+}
+
+// Whether the task at position `at` of the next frame is critical, and ends after its period does.
+pub spec fn ends_late(before: Dispatcher, took: [Micros], at: Int) -> Bool {
+  table = before.schedule.table
+  listed = table.tasks_in(before.frame)
+  id = listed.get(at) else return false
+  :critical(period) = table.tasks[id].kind else return false
+  start = before.frame * table.minor + before.lateness
+  finish = start + work(table, listed[..at + 1], took, before.lateness > 0)
+  finish > (before.frame / period + 1) * period * table.minor
 }
 
 pub spec fn keeps_critical_budgets(table: Table, tasks: [TaskId], took: [Micros]) -> Bool {
