@@ -28,3 +28,17 @@ expect_text err 'no such file or folder'
 
 expect_exit 0 "$PROGRAM" --help
 expect_text out usage
+
+expect_exit 0 "$PROGRAM" replay "$examples/kiln.schedule" - < "$examples/kiln.trace"
+expect_text out '10 frames, 3 overruns, the worst by 13ms, recovered'
+
+expect_exit 2 "$PROGRAM" replay "$examples/kiln.schedule" "$examples"
+
+# Output that's lost, whether at the end or partway through, isn't blamed on the input.
+if [ -w /dev/full ]; then
+  for last_frame in 0 100000; do
+    echo "$last_frame" > trace
+    expect_exit 3 sh -c '"$@" > /dev/full' sh "$PROGRAM" replay "$examples/kiln.schedule" trace
+    expect_text err 'the output is incomplete'
+  done
+fi

@@ -1,0 +1,35 @@
+#!/bin/sh
+# Runs the built program, $PROGRAM, on long runs and a large table, and compares its two modes.
+set -eu
+
+kiln=$(dirname "$0")/../examples/kiln.schedule
+
+# Apart from its lines for quiet frames, the fast mode has to print just what the plain one does.
+expect_modes_agree() {
+  "$PROGRAM" "$@" > plain
+  "$PROGRAM" "$@" --fast > fast
+  grep -q ' shed .* because ' fast
+  awk '!/^frame / || /started|overran by/' plain > expected
+  grep -v ': nothing overran$' fast | cmp - expected
+}
+
+expect_modes_agree simulate "$kiln" --frames 500000 --spike-every 100 --spike-up-to 50ms
+
+awk 'BEGIN { for (i = 0; i < 500000; i++) print i, "sense=" (i % 997 ? 1900 : 25000) "us" }' > trace
+expect_modes_agree replay "$kiln" trace
+
+# 1,000 tasks in 10,000 minor frames, one of which is overbooked.
+awk 'BEGIN {
+  print "minor 1ms\nmajor 10s\ntask bulk optional 3ms"
+  for (t = 0; t < 1000; t++) print "task t" t, (t % 2 ? "optional 50us" : "critical 50us every 100ms")
+  for (f = 0; f < 10000; f++) {
+    line = "frame"
+    for (t = 0; t < 10; t++) line = line " t" (f % 100 * 10 + t)
+    print line (f == 9999 ? " bulk" : "")
+  }
+}' > large
+expect_modes_agree simulate large --frames 100000 --spike-every 1000
+
+# A year of the kiln, with a spike in every hour.
+"$PROGRAM" simulate "$kiln" --frames 3153600000 --spike-every 360000 --fast > year
+grep -Eq '^sense +critical +3153600000 +0 ' year
