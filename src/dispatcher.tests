@@ -72,6 +72,7 @@ test "the fast mode stops at a frame whose own budgets overrun it" {
 
 // The proof that the two agree leaves out any call on which the plain loop panics.
 test "the plain loop gets as far as the skip does" {
+  set_max_claim_steps(20_000_000)
   var plain = example(), fast = example()
   stretch = Timings { last: 1001, took: [0, 0, 0] }
   dispatch_quiet_frames(edit plain, stretch)

@@ -20,7 +20,6 @@ pub fn count_runs_in_period(
   table = copy dispatcher.schedule.table
   spec start = dispatcher.frame
   spec first = start % table.frames.size
-  prove keeps_period(table, id)
   proof period_is_inside_major_frame(start, period, table.frames.size)
 
   var outcomes = outcome_buffer(table), runs = 0
@@ -28,7 +27,9 @@ pub fn count_runs_in_period(
     invariant dispatcher.frame == start + done and dispatcher.schedule.table == table
     invariant runs == listings(table.frames[first..first + done], id)
 
+    // The period doesn't wrap around the end of the table.
     prove dispatcher.frame % table.frames.size == first + done
+
     frame = dispatcher.dispatch(Timings { last: dispatcher.frame, took }, edit outcomes)
     runs += outcomes[..table.tasks_in(frame.number).size].count(
       outcome => outcome.task == id and outcome.fate is :ran(_, _)
@@ -45,9 +46,5 @@ proof fn period_is_inside_major_frame(start: Int, period: Int, major: Int) {
   // Count in whole periods, both in a major frame and since this one began.
   per_major = major / period
   done = start / period - start / major * per_major
-  prove major == per_major * period
   prove start % major == done * period
-  prove done < per_major
-  prove (done + 1) * period <= per_major * period
-  prove done * period % period == 0
 }

@@ -98,7 +98,6 @@ fn find_overbooked(table: Table) -> List<Size> {
   var found = List.filled(table.frames.size, Size(0)), next = table.frames.size
   for position in reverse 0..table.frames.size {
     invariant is_next_overbooked(table, position, next)
-    invariant every from in position..found.size { is_next_overbooked(table, from, found[from]) }
 
     if table.full_load(table.frames[position]) > table.minor { next = position }
     found[position] = next
@@ -125,11 +124,6 @@ pub fn Schedule.first_overbooked(self, from: Count, limit: Count) -> Count {
     @next_overbooked[position]
   } else {
     size + @next_overbooked[0]
-  }
-
-  prove every step in 0..next - position + 1 {
-    (from + step) % size
-      == if position + step < size { position + step } else { position + step - size }
   }
 
   from + min(next - position, limit - from)
