@@ -12,3 +12,14 @@
 4. Every overrun is detected and reported.
 5. The fast mode reaches the same state as dispatching frame by frame.
 6. Dispatching a frame never allocates or frees memory.
+
+## Other rules
+- A frame that ends exactly on its deadline hasn't overrun. One that ends after it has, even if that's only because it started late.
+- A frame that ends early doesn't let the next one start early.
+- A late frame sheds all of its optional tasks, even those that would fit. Shed work isn't made up later, and a time that the trace gives for it is ignored.
+- Shedding is blamed on the first of an unbroken series of overruns.
+- Periods are counted from frame 0, and a critical task may be in any frame of each one. Optional tasks have no period.
+- A schedule file's lines may come in any order. A `frame` line may be empty, but can't list a task twice. Names have ASCII letters, digits, `_` and `-`.
+- Every command warns, on standard error, of a frame whose full budgets don't fit, a task that's in no frame, and critical budgets that fill every frame.
+- A trace can't time a task twice in a frame, or in a frame that doesn't list it. It's run as it's read, so a mistake ends the report partway, with no summary.
+- A spike that falls on an empty frame or a shed task has no effect.
