@@ -19,10 +19,11 @@ table Keyword {
 // A line that isn't blank, with the words that follow its keyword.
 data Statement { line: Int, keyword: Keyword, words: List<Str> }
 
+const byte_order_mark = "\u{feff}"
 const name_characters = ascii_set_where(c => c is 'a'..='z' | 'A'..='Z' | '0'..='9' | '_' | '-')
 
 pub fn parse(bytes: [u8]) -> Table {
-  statements = read_statements(bytes)
+  statements = read_statements(bytes.strip_prefix(byte_order_mark) else bytes)
   minor = read_length(statements, :minor)
   major = read_length(statements, :major)
 

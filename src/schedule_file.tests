@@ -19,6 +19,8 @@ test "only a comment may be in another encoding" {
   expect parse([0xb0]) fails Mistake { line: 1, message: "this line isn't UTF-8" }
 }
 
+test "an editor's byte-order mark is ignored" { expect parse("\u{feff}{valid}") == parse(valid) }
+
 table BadLine   | text: Str                        | message: Str {
   keyword       | "slot a"                         | "expected minor, major, task or frame, but got 'slot'"
   second_minor  | "minor 10ms"                     | "minor is given twice"
