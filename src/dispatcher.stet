@@ -5,6 +5,7 @@
 part fast
 
 import ./micros { Micros, Total }
+import ./rules { Start, is_shed, listed_in, past_period, times_late, work }
 import ./schedule { Count, Schedule, Table, TaskId, critical_budget, full_budget }
 import ./timings { Timings }
 
@@ -38,7 +39,9 @@ pub data Outcome { task: TaskId, fate: Fate }
 pub data Frame { number: Count, started_late: Total, overrun: Total }
 
 pub fn Dispatcher.new(take schedule: Schedule) -> Dispatcher {
-  claim result.frame == 0 and result.overruns == 0
+  claim result.schedule == schedule
+  claim result.frame == 0 and result.overruns == 0 and result.worst_overrun == 0
+  claim every tally in result.tallies { tally == Tally { shed: 0, late: 0 } }
 
   tallies = List.filled(schedule.table.tasks.size, Tally {})
   Dispatcher { schedule, tallies }
@@ -51,14 +54,6 @@ pub fn outcome_buffer(table: Table) -> List<Outcome> {
   List.filled(size, Outcome { task: 0, fate: :shed })
 }
 
-// The time that a frame's tasks take, or just its critical ones if it's shedding.
-pub spec fn work(table: Table, tasks: [TaskId], took: [Micros], is_shedding: Bool) -> Int {
-  tasks.sum(id => {
-    is_optional = table.tasks.get(id)?.kind == :optional
-    if is_shedding and is_optional { 0 } else { took.get(id) else 0 }
-  })
-}
-
 // Runs the next frame, and writes what became of each of its tasks to the start of `outcomes`.
 pub fn Dispatcher.dispatch(edit self, timings: Timings, edit outcomes: [Outcome]) -> Frame {
   require timings.took.size == @schedule.table.tasks.size
@@ -68,12 +63,13 @@ pub fn Dispatcher.dispatch(edit self, timings: Timings, edit outcomes: [Outcome]
   claim terminates
 
   spec table = (old @schedule).table
-  spec listed = table.tasks_in(old @frame)
+  spec listed = listed_in(table, old @frame)
   spec took = timings.in_frame(old @schedule, old @frame)
   spec was_late = old @lateness > 0
+  spec start = Start { frame: old @frame, delay: old @lateness, took }
 
   // Frames follow each other, with none left out.
-  claim @frame == old @frame + 1
+  claim @frame == old @frame + 1 and @schedule == old @schedule
   claim result == Frame { number: old @frame, started_late: old @lateness, overrun: @lateness }
 
   // Each listed task runs, in order, unless it's optional and the previous frame overran.
@@ -88,9 +84,22 @@ pub fn Dispatcher.dispatch(edit self, timings: Timings, edit outcomes: [Outcome]
   claim @worst_overrun == max(old @worst_overrun, @lateness)
   claim @cause == if @lateness > 0 and not was_late { old @frame } else { old @cause }
 
-  // A task is marked late just if it's critical, and ends after its period does by the clock.
-  claim every at in 0..listed.size {
-    (outcomes[at].fate is :ran(_, late_by) and late_by > 0) == ends_late(old self, took, at)
+  // A task that ran is given its own time, and how far past its period it ended by the clock.
+  claim every at, id in listed {
+    if outcomes[at].fate is :ran(time, late_by) {
+      time == took[id] and late_by == past_period(table, start, at)
+    }
+  }
+
+  // Each shed and each late finish is counted once, against its own task.
+  claim every id, tally in @tallies {
+    tally.shed
+      == (old @tallies)[id].shed
+        + if is_shed(table, id, was_late) { listed.count_of(id) } else { 0 }
+  }
+
+  claim every id, tally in @tallies {
+    tally.late == (old @tallies)[id].late + times_late(table, start, id, listed.size)
   }
 
   // However long the optional tasks would take, a late frame wins back all of its spare time if
@@ -115,7 +124,19 @@ pub fn Dispatcher.dispatch(edit self, timings: Timings, edit outcomes: [Outcome]
   for at, id in tasks {
     invariant clock == started_late + work(table, listed[..at], took, was_late)
     invariant every done in 0..at {
-      (outcomes[done].fate is :ran(_, past) and past > 0) == ends_late(old self, took, done)
+      if outcomes[done].fate is :ran(time, past) {
+        time == took[listed[done]] and past == past_period(table, start, done)
+      }
+    }
+
+    invariant every task, tally in @tallies {
+      tally.shed
+        == (old @tallies)[task].shed
+          + if is_shed(table, task, was_late) { listed[..at].count_of(task) } else { 0 }
+    }
+
+    invariant every task, tally in @tallies {
+      tally.late == (old @tallies)[task].late + times_late(table, start, task, at)
     }
 
     if started_late > 0 and @schedule.table.tasks[id].kind is :optional {
@@ -124,6 +145,7 @@ pub fn Dispatcher.dispatch(edit self, timings: Timings, edit outcomes: [Outcome]
     } else {
       clock += times[id]
       late_by = time_past_period(@schedule.table, id, @frame, clock)
+      prove late_by == past_period(table, start, at)
       if late_by > 0 { @tallies[id].late += 1 }
       outcomes[at] = Outcome { task: id, fate: :ran(times[id], late_by) }
     }
@@ -138,17 +160,6 @@ pub fn Dispatcher.dispatch(edit self, timings: Timings, edit outcomes: [Outcome]
 
   @frame += 1
   Frame { number: @frame - 1, started_late, overrun: @lateness }
-}
-
-// Whether the task at position `at` of the next frame is critical, and ends after its period does.
-pub spec fn ends_late(before: Dispatcher, took: [Micros], at: Int) -> Bool {
-  table = before.schedule.table
-  listed = table.tasks_in(before.frame)
-  id = listed.get(at) else return false
-  :critical(period) = table.tasks[id].kind else return false
-  start = before.frame * table.minor + before.lateness
-  finish = start + work(table, listed[..at + 1], took, before.lateness > 0)
-  finish > (before.frame / period + 1) * period * table.minor
 }
 
 pub spec fn keeps_critical_budgets(table: Table, tasks: [TaskId], took: [Micros]) -> Bool {
