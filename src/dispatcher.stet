@@ -4,12 +4,16 @@
 // optional tasks. The schedule has *recovered* once a frame ends by its deadline again.
 part fast
 
+import ./listings { count_listings }
 import ./micros { Micros, Total }
-import ./rules { Start, is_shed, listed_in, past_period, times_late, work }
+import ./rules { Start, is_shed, listed_in, past_period, times_late, times_listed, work }
 import ./schedule { Count, Schedule, Table, TaskId, critical_budget, full_budget }
 import ./timings { Timings }
 
 pub data Tally { shed: Count = 0, late: Count = 0 }
+
+// How many times each task has run, by its id.
+pub spec data Runs { by_task: List<Int> }
 
 pub type Dispatcher {
   pub readonly schedule: Schedule,
@@ -19,7 +23,15 @@ pub type Dispatcher {
   pub readonly overruns: Count = 0,
   pub readonly worst_overrun: Total = 0,
   pub readonly tallies: List<Tally>,  // One for each task.
+
+  // Only proofs keep this count, since keeping it for real would slow down each of the fast jumps.
+  pub readonly runs: ProofOnly<Runs>,
 } where tallies.size == schedule.table.tasks.size
+  // No frame has been dropped: each time that a task was listed, it either ran or was shed.
+  claim @runs.by_task.size == @tallies.size and every id, tally in @tallies {
+    @runs.by_task[id] + tally.shed == times_listed(@schedule.table, id, @frame)
+  }
+
   // No critical task has ever been shed.
   claim every id, tally in @tallies {
     if tally.shed > 0 { @schedule.table.tasks[id].kind is :optional }
@@ -44,7 +56,16 @@ pub fn Dispatcher.new(take schedule: Schedule) -> Dispatcher {
   claim every tally in result.tallies { tally == Tally { shed: 0, late: 0 } }
 
   tallies = List.filled(schedule.table.tasks.size, Tally {})
-  Dispatcher { schedule, tallies }
+  Dispatcher { schedule, tallies, runs: proof_only(Runs { by_task: tallies.map(_ => 0) }) }
+}
+
+// Returns how many times each task has run.
+pub fn Dispatcher.times_ran(self) -> List<Int> {
+  claim result == @runs.by_task
+
+  var counts = count_listings(@schedule.table, @frame)
+  for id, tally in @tallies { counts[id] -= tally.shed }
+  counts
 }
 
 // Makes room for any one frame's outcomes, so that `dispatch` doesn't have to.
@@ -91,7 +112,14 @@ pub fn Dispatcher.dispatch(edit self, timings: Timings, edit outcomes: [Outcome]
     }
   }
 
-  // Each shed and each late finish is counted once, against its own task.
+  // Each run, each shed and each late finish is counted once, against its own task.
+  claim every id, runs in @runs.by_task {
+    runs
+      == (old @runs).by_task[id] + outcomes[..listed.size].count(
+        outcome => outcome.task == id and outcome.fate is :ran(_, _)
+      )
+  }
+
   claim every id, tally in @tallies {
     tally.shed
       == (old @tallies)[id].shed
@@ -109,8 +137,10 @@ pub fn Dispatcher.dispatch(edit self, timings: Timings, edit outcomes: [Outcome]
       and @lateness <= old @lateness
   }
 
-  // A quiet frame changes nothing but the frame number.
-  claim if result.is_quiet() { identical(self, Dispatcher { ..old self, frame: @frame }) }
+  // A quiet frame changes nothing that's stored but the frame number.
+  claim if result.is_quiet() {
+    identical(self, Dispatcher { ..old self, frame: @frame, runs: @runs })
+  }
 
   // A frame that starts on time and takes its budgets is quiet just if they fit.
   claim if not was_late and old @frame != timings.last {
@@ -129,6 +159,18 @@ pub fn Dispatcher.dispatch(edit self, timings: Timings, edit outcomes: [Outcome]
       }
     }
 
+    invariant @runs.by_task.size == @tallies.size and every task, runs in @runs.by_task {
+      runs
+        == (old @runs).by_task[task]
+          + if is_shed(table, task, was_late) { 0 } else { listed[..at].count_of(task) }
+    }
+
+    invariant every task, runs in @runs.by_task {
+      runs
+        == (old @runs).by_task[task]
+          + outcomes[..at].count(outcome => outcome.task == task and outcome.fate is :ran(_, _))
+    }
+
     invariant every task, tally in @tallies {
       tally.shed
         == (old @tallies)[task].shed
@@ -144,6 +186,7 @@ pub fn Dispatcher.dispatch(edit self, timings: Timings, edit outcomes: [Outcome]
       outcomes[at] = Outcome { task: id, fate: :shed }
     } else {
       clock += times[id]
+      @runs = proof_only(Runs { by_task: @runs.by_task.with_item_at(id, @runs.by_task[id] + 1) })
       late_by = time_past_period(@schedule.table, id, @frame, clock)
       prove late_by == past_period(table, start, at)
       if late_by > 0 { @tallies[id].late += 1 }

@@ -48,6 +48,7 @@ test "a long overrun delays the critical tasks, but each of them still runs" {
   expect dispatcher.lateness == 0 and dispatcher.cause == 0
   expect dispatcher.overruns == 3 and dispatcher.worst_overrun == 15_000
   expect dispatcher.tallies == [Tally { shed: 3 }, Tally { late: 2 }, Tally { late: 1 }]
+  expect dispatcher.times_ran() == [1, 4, 2]
 }
 
 test "the longest times don't overflow the clock" {
@@ -77,5 +78,7 @@ test "the plain loop gets as far as the skip does" {
   stretch = Timings { last: 1001, took: [0, 0, 0] }
   dispatch_quiet_frames(edit plain, stretch)
   skip_quiet_frames(edit fast, stretch)
-  expect plain.frame == 1001 and plain == fast
+  expect plain.frame == 1001 and fast.frame == 1001 and plain.schedule == fast.schedule
+  expect (plain.lateness, plain.cause, plain.overruns, plain.worst_overrun, plain.tallies)
+    == (fast.lateness, fast.cause, fast.overruns, fast.worst_overrun, fast.tallies)
 }

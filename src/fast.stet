@@ -27,13 +27,10 @@ pub fn skip_quiet_frames(edit state: Dispatcher, timings: Timings) {
   // Each of those frames starts on time and fits, so the plain loop changes only the frame number.
   spec table = state.schedule.table
   prove every n in 0..next - state.frame + 1 {
-    identical(dispatch_quiet_frames.after(n).state, Dispatcher { ..state, frame: state.frame + n })
+    identical(dispatch_quiet_frames.after(n).state, moved_to(state, state.frame + n))
   } by {
     prove if n > 0 {
-      identical(dispatch_quiet_frames.after(n - 1).state, Dispatcher {
-        ..state,
-        frame: state.frame + n - 1,
-      })
+      identical(dispatch_quiet_frames.after(n - 1).state, moved_to(state, state.frame + n - 1))
     }
 
     prove if n > 0 {
@@ -44,7 +41,24 @@ pub fn skip_quiet_frames(edit state: Dispatcher, timings: Timings) {
     prove if n > 0 {
       dispatch_quiet_frames.after(n).state.frame == state.frame + n
     }
+
+    prove if n > 0 {
+      dispatch_quiet_frames.after(n).state.runs.by_task == runs_by(state, state.frame + n).by_task
+    }
   }
 
+  state.runs = proof_only(runs_by(state, next))
   state.frame = next
+}
+
+// The state at a later frame, if all of the frames until then are quiet.
+spec fn moved_to(state: Dispatcher, frame: Count) -> Dispatcher {
+  Dispatcher { ..state, frame, runs: proof_only(runs_by(state, frame)) }
+}
+
+spec fn runs_by(state: Dispatcher, frame: Int) -> Runs {
+  ids = range_list(0, state.tallies.size)
+  Runs {
+    by_task: ids.map(id => times_listed(state.schedule.table, id, frame) - state.tallies[id].shed),
+  }
 }

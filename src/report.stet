@@ -83,26 +83,13 @@ pub fn summary(state: Dispatcher) -> Text {
   }
 
   table = state.schedule.table
-  listings = times_listed(table, state.frame)
+  ran = state.times_ran()
   var rows: List<List<Text>> = [["task", "kind", "ran", "shed", "late"]]
   for id, task in table.tasks {
     tally = state.tallies[id]
     kind = if task.kind is :optional { "optional" } else { "critical" }
-    ran = listings[id] - tally.shed
-    rows.push([task.name, kind, "{ran}", "{tally.shed}", "{tally.late}"])
+    rows.push([task.name, kind, "{ran[id]}", "{tally.shed}", "{tally.late}"])
   }
 
   out + unicode.format_table(rows, [:left, :left, :right, :right, :right])
-}
-
-// How many times each task is listed in a run's first frames. The dispatcher doesn't count the
-// times that a task runs, so that a quiet frame changes nothing but the frame number.
-fn times_listed(table: Table, frames: Count) -> List<Int> {
-  var listings = List.filled(table.tasks.size, 0)
-  for position, frame in table.frames {
-    repeats = frames / table.frames.size + Int(position < frames % table.frames.size)
-    for id in frame { listings[id] += repeats }
-  }
-
-  listings
 }

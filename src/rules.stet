@@ -11,6 +11,12 @@ pub spec fn listed_in(table: Table, frame: Int) -> [TaskId] {
   table.frames.get(frame % table.frames.size) else []
 }
 
+// How often a task is listed in a run's first frames.
+pub spec fn times_listed(table: Table, id: TaskId, frames: Int) -> Int {
+  if frames <= 0 { return 0 }
+  times_listed(table, id, frames - 1) + listed_in(table, frames - 1).count_of(id)
+}
+
 pub spec fn is_shed(table: Table, id: Int, is_late: Bool) -> Bool {
   is_late and table.tasks.get(id)?.kind == :optional
 }
