@@ -6,6 +6,7 @@ part fast
 
 import ./listings { count_listings }
 import ./micros { Micros, Total }
+import ./periods { is_once_per_period, listed_once_per_period }
 import ./rules { Start, is_shed, listed_in, past_period, times_late, times_listed, work }
 import ./schedule { Count, Schedule, Table, TaskId, critical_budget, full_budget }
 import ./timings { Timings }
@@ -31,6 +32,9 @@ pub type Dispatcher {
   claim @runs.by_task.size == @tallies.size and every id, tally in @tallies {
     @runs.by_task[id] + tally.shed == times_listed(@schedule.table, id, @frame)
   }
+
+  // Each critical task has run once in each of its periods.
+  claim every id, runs in @runs.by_task { is_once_per_period(@schedule.table, id, @frame, runs) }
 
   // No critical task has ever been shed.
   claim every id, tally in @tallies {
@@ -202,6 +206,7 @@ pub fn Dispatcher.dispatch(edit self, timings: Timings, edit outcomes: [Outcome]
   }
 
   @frame += 1
+  proof listed_once_per_period(table, @frame)
   Frame { number: @frame - 1, started_late, overrun: @lateness }
 }
 

@@ -51,6 +51,27 @@ test "a long overrun delays the critical tasks, but each of them still runs" {
   expect dispatcher.times_ran() == [1, 4, 2]
 }
 
+test "a critical task runs once in each period of a run that never recovers" {
+  table = schedule_file.parse("""
+    minor 1ms
+    major 4ms
+    task pid critical 1ms every 2ms
+    task log optional 1ms
+    frame log pid
+    frame
+    frame log
+    frame pid
+    """)
+  var overloaded = Dispatcher(Schedule(table))
+  for periods in 1..=4 {
+    fates = overloaded.run([5000, 9000]) + overloaded.run([5000, 9000])
+    expect fates.count(fate => fate is :ran(5000, _)) == 1
+    expect overloaded.times_ran()[0] == periods
+  }
+
+  expect overloaded.overruns == 8
+}
+
 test "the longest times don't overflow the clock" {
   var dispatcher = example()
   longest = Int.max_value()

@@ -47,12 +47,15 @@ pub fn skip_quiet_frames(edit state: Dispatcher, timings: Timings) {
     }
   }
 
+  proof listed_once_per_period(table, next)
   state.runs = proof_only(runs_by(state, next))
   state.frame = next
 }
 
 // The state at a later frame, if all of the frames until then are quiet.
 spec fn moved_to(state: Dispatcher, frame: Count) -> Dispatcher {
+  proof listed_once_per_period(state.schedule.table, frame)
+
   Dispatcher { ..state, frame, runs: proof_only(runs_by(state, frame)) }
 }
 

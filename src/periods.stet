@@ -1,42 +1,70 @@
-// The proof that a critical task runs once in each of its periods. That's a rule about several
-// calls of `dispatch`, so it's a claim on a function that makes them. The command doesn't call it.
-import ./dispatcher { Dispatcher, outcome_buffer }
-import ./micros { Micros }
-import ./schedule { Positive, TaskId, keeps_period, listings }
-import ./timings { Timings }
+// Why a table that has passed the check lists a critical task once in each period of a whole run.
+import ./rules { times_listed }
+import ./schedule { Table, TaskId, is_sound, keeps_period, listings }
 
-// Dispatches one period of a critical task, and counts the times that the task ran. The dispatcher
-// may be in any state, and `times` may give each frame's tasks any times at all.
-pub fn count_runs_in_period(
-  edit dispatcher: Dispatcher,
-  id: TaskId,
-  period: Positive,
-  times: [List<Micros>],
-) -> Int {
-  require dispatcher.schedule.table.tasks.get(id)?.kind == :critical(period)
-  require dispatcher.frame % period == 0, times.size == period
-  claim result == 1
+// Whether `count` is one for each period that's over by `frame`, and at most one for a period that
+// has only begun. Any count will do for a task that has no period.
+pub spec fn is_once_per_period(table: Table, id: TaskId, frame: Int, count: Int) -> Bool {
+  some(:critical(period)) = table.tasks.get(id)?.kind else return true
+  frame / period <= count <= frame / period + Int(frame % period > 0)
+}
 
-  table = copy dispatcher.schedule.table
-  spec start = dispatcher.frame
-  spec first = start % table.frames.size
-  proof period_is_inside_major_frame(start, period, table.frames.size)
-
-  var outcomes = outcome_buffer(table), runs = 0
-  for done, took in times {
-    invariant dispatcher.frame == start + done and dispatcher.schedule.table == table
-    invariant runs == listings(table.frames[first..first + done], id)
-
-    // The period doesn't wrap around the end of the table.
-    prove dispatcher.frame % table.frames.size == first + done
-
-    frame = dispatcher.dispatch(Timings { last: dispatcher.frame, took }, edit outcomes)
-    runs += outcomes[..table.tasks_in(frame.number).size].count(
-      outcome => outcome.task == id and outcome.fate is :ran(_, _)
-    )
+pub proof fn listed_once_per_period(table: Table, frames: Int) {
+  require is_sound(table), frames >= 0
+  claim every id in 0..table.tasks.size {
+    is_once_per_period(table, id, frames, times_listed(table, id, frames))
+  } by {
+    if table.tasks[id].kind is :critical(period) {
+      whole = frames / period
+      whole_periods(table, id, period, whole)
+      part_of_period(table, id, period, whole * period, frames % period)
+    }
   }
+}
 
-  runs
+proof fn whole_periods(table: Table, id: TaskId, period: Int, count: Int) {
+  require table.tasks.get(id)?.kind is some(:critical(length)) and length == period
+  require keeps_period(table, id), count >= 0
+  decreases count
+  claim times_listed(table, id, count * period) == count
+
+  if count > 0 {
+    whole_periods(table, id, period, count - 1)
+    part_of_period(table, id, period, (count - 1) * period, period)
+  }
+}
+
+// The first `done` frames of the period that begins with frame `start`.
+proof fn part_of_period(table: Table, id: TaskId, period: Int, start: Int, done: Int) {
+  require table.tasks.get(id)?.kind is some(:critical(length)) and length == period
+  require keeps_period(table, id), start >= 0, start % period == 0, 0 <= done <= period
+
+  spec count = times_listed(table, id, start + done) - times_listed(table, id, start)
+  claim 0 <= count <= 1 and if done == period { count == 1 }
+
+  first = start % table.frames.size
+  period_is_inside_major_frame(start, period, table.frames.size)
+  follows_table(table, id, start, done)
+  prove listings(table.frames[first..first + period], id) == 1
+  prove listings(table.frames[first..first + done], id)
+      + listings(table.frames[first + done..first + period], id)
+    == 1
+}
+
+// A run's frames are the table's, as long as they don't wrap around its end.
+proof fn follows_table(table: Table, id: TaskId, start: Int, done: Int) {
+  spec first = start % table.frames.size
+
+  require start >= 0, done >= 0, first + done <= table.frames.size
+  decreases done
+
+  claim times_listed(table, id, start + done)
+    == times_listed(table, id, start) + listings(table.frames[first..first + done], id)
+
+  if done > 0 {
+    follows_table(table, id, start, done - 1)
+    prove (start + done - 1) % table.frames.size == first + done - 1
+  }
 }
 
 proof fn period_is_inside_major_frame(start: Int, period: Int, major: Int) {
