@@ -7,8 +7,11 @@ part fast
 import ./listings { count_listings }
 import ./micros { Micros, Total }
 import ./periods { is_once_per_period, listed_once_per_period }
-import ./rules { Start, is_shed, listed_in, past_period, times_late, times_listed, work }
-import ./schedule { Count, Schedule, Table, TaskId, critical_budget, full_budget }
+import ./rules {
+  Start, State, is_shed, listed_in, next_state, past_period, state_at, times_late, times_listed,
+  times_taken, work,
+}
+import ./schedule { Count, Schedule, Table, TaskId, critical_budget, full_budget, is_overbooked }
 import ./timings { Timings }
 
 pub data Tally { shed: Count = 0, late: Count = 0 }
@@ -63,6 +66,19 @@ pub fn Dispatcher.new(take schedule: Schedule) -> Dispatcher {
   Dispatcher { schedule, tallies, runs: proof_only(Runs { by_task: tallies.map(_ => 0) }) }
 }
 
+pub spec fn Dispatcher.state(self) -> State {
+  State {
+    frame: @frame,
+    lateness: @lateness,
+    cause: @cause,
+    overruns: @overruns,
+    worst_overrun: @worst_overrun,
+    ran: @runs.by_task,
+    shed: @tallies.map(tally => tally.shed),
+    late: @tallies.map(tally => tally.late),
+  }
+}
+
 // Returns how many times each task has run.
 pub fn Dispatcher.times_ran(self) -> List<Int> {
   claim result == @runs.by_task
@@ -89,7 +105,7 @@ pub fn Dispatcher.dispatch(edit self, timings: Timings, edit outcomes: [Outcome]
 
   spec table = (old @schedule).table
   spec listed = listed_in(table, old @frame)
-  spec took = timings.in_frame(old @schedule, old @frame)
+  spec took = times_taken(table, timings, old @frame)
   spec was_late = old @lateness > 0
   spec start = Start { frame: old @frame, delay: old @lateness, took }
 
@@ -133,6 +149,9 @@ pub fn Dispatcher.dispatch(edit self, timings: Timings, edit outcomes: [Outcome]
   claim every id, tally in @tallies {
     tally.late == (old @tallies)[id].late + times_late(table, start, id, listed.size)
   }
+
+  // Together, those make one step of a run.
+  claim @state() == next_state(table, (old self).state(), took)
 
   // However long the optional tasks would take, a late frame wins back all of its spare time if
   // its critical tasks keep to their budgets. Those fit, so it never falls further behind.
@@ -207,6 +226,13 @@ pub fn Dispatcher.dispatch(edit self, timings: Timings, edit outcomes: [Outcome]
 
   @frame += 1
   proof listed_once_per_period(table, @frame)
+
+  // Comparing the lists one at a time keeps the proof quick.
+  spec expected = next_state(table, (old self).state(), took)
+  prove @runs.by_task == expected.ran
+  prove @tallies.map(tally => tally.shed) == expected.shed
+  prove @tallies.map(tally => tally.late) == expected.late
+
   Frame { number: @frame - 1, started_late, overrun: @lateness }
 }
 

@@ -21,11 +21,16 @@ pub fn skip_quiet_frames(edit state: Dispatcher, timings: Timings) {
   claim never allocates
   claim never frees
 
+  // The same again in terms of the rules, and for every call.
+  spec table = (old state).schedule.table
+  claim state.schedule == old state.schedule
+  claim old state.frame <= state.frame <= max(old state.frame, timings.last)
+  claim state.state() == state_at(table, (old state).state(), timings, state.frame)
+
   if state.lateness > 0 or state.frame >= timings.last { return }
   next = state.schedule.first_overbooked(state.frame, timings.last)
 
   // Each of those frames starts on time and fits, so the plain loop changes only the frame number.
-  spec table = state.schedule.table
   prove every n in 0..next - state.frame + 1 {
     identical(dispatch_quiet_frames.after(n).state, moved_to(state, state.frame + n))
   } by {
@@ -47,6 +52,7 @@ pub fn skip_quiet_frames(edit state: Dispatcher, timings: Timings) {
     }
   }
 
+  proof quiet_frames_only_run(state, timings, next)
   proof listed_once_per_period(table, next)
   state.runs = proof_only(runs_by(state, next))
   state.frame = next
@@ -63,5 +69,34 @@ spec fn runs_by(state: Dispatcher, frame: Int) -> Runs {
   ids = range_list(0, state.tallies.size)
   Runs {
     by_task: ids.map(id => times_listed(state.schedule.table, id, frame) - state.tallies[id].shed),
+  }
+}
+
+proof fn quiet_frames_only_run(state: Dispatcher, timings: Timings, end: Int) {
+  spec table = state.schedule.table
+
+  require state.lateness == 0, state.frame <= end <= timings.last
+  require every frame in state.frame..end { not is_overbooked(table, frame % table.frames.size) }
+  decreases end - state.frame
+
+  claim state_at(table, state.state(), timings, end)
+    == State { ..state.state(), frame: end, ran: runs_by(state, end).by_task }
+
+  if end > state.frame {
+    quiet_frames_only_run(state, timings, end - 1)
+    before = state_at(table, state.state(), timings, end - 1)
+    listed = listed_in(table, end - 1)
+    took = times_taken(table, timings, end - 1)
+    prove work(table, listed, took, false) == full_budget(table, listed)
+    prove full_budget(table, listed) <= table.minor
+    start = Start { frame: end - 1, delay: 0, took }
+    prove every at in 0..listed.size { past_period(table, start, at) == 0 } by {
+      prove work(table, listed[..at + 1], took, false) <= work(table, listed, took, false)
+    }
+
+    after = next_state(table, before, took)
+    prove after.ran == runs_by(state, end).by_task
+    prove after.shed == before.shed
+    prove after.late == before.late
   }
 }

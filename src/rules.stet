@@ -1,7 +1,8 @@
-// What a frame has to do, written as plainly as it can be. Only claims use this, so none of it is
-// built. It shares no code with the dispatcher that it judges.
+// What a frame and a run have to do, written as plainly as it can be. Only claims use this, so none
+// of it is built. It shares no code with the dispatcher that it judges.
 import ./micros { Micros }
 import ./schedule { Table, TaskId }
+import ./timings { Timings }
 
 // A frame that's about to run. `delay` is how late it starts, and task `id` would take `took[id]`.
 pub spec data Start { frame: Int, delay: Int, took: List<Micros> }
@@ -41,4 +42,69 @@ pub spec fn past_period(table: Table, start: Start, at: Int) -> Int {
 pub spec fn times_late(table: Table, start: Start, id: Int, count: Int) -> Int {
   listed = listed_in(table, start.frame)
   range_list(0, count).count(at => listed.get(at) == id and past_period(table, start, at) > 0)
+}
+
+// All that a run has to show for its frames so far. The lists have a count for each task.
+pub spec data State {
+  frame: Int,
+  lateness: Int,
+  cause: Int,
+  overruns: Int,
+  worst_overrun: Int,
+  ran: List<Int>,
+  shed: List<Int>,
+  late: List<Int>,
+}
+
+// The state after one more frame, in which task `id` would take `took[id]`.
+pub spec fn next_state(table: Table, state: State, took: [Micros]) -> State {
+  listed = listed_in(table, state.frame)
+  is_late = state.lateness > 0
+  start = Start { frame: state.frame, delay: state.lateness, took }
+  overrun = max(state.lateness + work(table, listed, took, is_late) - table.minor, 0)
+  State {
+    frame: state.frame + 1,
+    lateness: overrun,
+    cause: if overrun > 0 and not is_late { state.frame } else { state.cause },
+    overruns: state.overruns + Int(overrun > 0),
+    worst_overrun: max(state.worst_overrun, overrun),
+    ran: plus(state.ran, id => if is_shed(table, id, is_late) { 0 } else { times_in(listed, id) }),
+    shed: plus(state.shed, id => if is_shed(table, id, is_late) {
+      times_in(listed, id)
+    } else {
+      0
+    }),
+    late: plus(state.late, id => times_late(table, start, id, listed.size)),
+  }
+}
+
+spec fn times_in(listed: [TaskId], id: Int) -> Int { listed.count(each => each == id) }
+
+spec fn plus(counts: [Int], more: fn(Int) -> Int) -> List<Int> {
+  range_list(0, counts.size).map(id => counts[id] + more(id))
+}
+
+// Each task takes its budget, except in the last frame of the stretch.
+pub spec fn times_taken(table: Table, stretch: Timings, frame: Int) -> List<Micros> {
+  if frame == stretch.last { stretch.took } else { table.tasks.map(task => task.budget) }
+}
+
+// The state after running each frame of a stretch in turn, up to but not including `frame`.
+pub spec fn state_at(table: Table, start: State, stretch: Timings, frame: Int) -> State {
+  decreases frame - start.frame
+  claim result.frame == max(frame, start.frame)
+
+  if frame <= start.frame { return start }
+  before = state_at(table, start, stretch, frame - 1)
+  next_state(table, before, times_taken(table, stretch, frame - 1))
+}
+
+// A stretch can be run in two goes.
+pub proof fn resumes(table: Table, start: State, stretch: Timings, middle: Int, end: Int) {
+  require start.frame <= middle <= end
+  decreases end - middle
+  claim state_at(table, state_at(table, start, stretch, middle), stretch, end)
+    == state_at(table, start, stretch, end)
+
+  if middle < end { resumes(table, start, stretch, middle, end - 1) }
 }

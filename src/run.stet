@@ -1,6 +1,7 @@
 // A run of a schedule, which prints its report as it goes.
 import ./dispatcher { Dispatcher, Outcome, outcome_buffer, skip_quiet_frames }
 import ./report
+import ./rules { resumes, state_at }
 import ./schedule { Count, Schedule }
 import ./timings { Timings }
 
@@ -13,13 +14,50 @@ pub type Run {
 }
 
 pub fn Run.new(schedule: Schedule, is_fast: Bool) -> Run {
+  claim result.is_fast == is_fast and result.dispatcher.schedule == schedule
+  claim result.dispatcher.frame == 0
+
   Run { is_fast, dispatcher: Dispatcher(schedule), outcomes: outcome_buffer(schedule.table) }
 }
 
 // Runs to the end of a stretch.
 pub fn Run.advance<E>(edit self, stretch: Timings, print: fn([u8]) fails E) {
+  require @dispatcher.frame <= stretch.last
+
+  spec table = (old @dispatcher).schedule.table
+  spec start = (old @dispatcher).state()
+  claim @dispatcher.schedule == old @dispatcher.schedule and @is_fast == old @is_fast
+
+  // In either mode, it reaches the state that comes of running each frame once, in order.
+  claim @dispatcher.state() == state_at(table, start, stretch, @dispatcher.frame)
+
+  // It stops at the end of the stretch, unless printing fails first.
+  claim if succeeds { @dispatcher.frame == stretch.last + 1 }
+
+  // No frame is dispatched twice or out of order, and the plain mode dispatches them all.
+  claim before Dispatcher.dispatch(state, _, _) {
+    start.frame <= state.frame <= stretch.last
+      and every Dispatcher.dispatch returned done { done.number < state.frame }
+  }
+
+  claim if succeeds and not @is_fast {
+    Dispatcher.dispatch.calls.size == stretch.last + 1 - start.frame
+  }
+
   while @dispatcher.frame <= stretch.last {
+    decreases stretch.last + 1 - @dispatcher.frame
+    invariant if not @is_fast {
+      Dispatcher.dispatch.calls.size == @dispatcher.frame - start.frame
+    }
+
+    invariant every Dispatcher.dispatch returned done { done.number < @dispatcher.frame }
+    invariant @dispatcher.schedule == old @dispatcher.schedule
+    invariant start.frame <= @dispatcher.frame <= stretch.last + 1
+    invariant @dispatcher.state() == state_at(table, start, stretch, @dispatcher.frame)
+
+    spec from = @dispatcher.frame
     if @is_fast { skip_quiet_frames(edit @dispatcher, stretch) }
+    proof resumes(table, start, stretch, from, @dispatcher.frame)
     frame = @dispatcher.dispatch(stretch, edit @outcomes)
     if @is_fast and frame.is_quiet() { continue }
 

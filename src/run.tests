@@ -162,3 +162,16 @@ test "both modes print what a simple model does" (length: Length, is_fast: Bool)
   actual = case.real_report(is_fast).lines().map(line => line.words().list().join(" ")).join("\n")
   expect actual == expected
 }
+
+data Lost {}
+
+test "a stretch stops at the first line that can't be printed" {
+  checked =
+    Schedule(schedule_file.parse("minor 1s\nmajor 2s\ntask a optional 1.5s\nframe\nframe a"))
+  var run = Run(checked, each(false, true))
+  expect run.advance(Timings { last: 9, took: [0] }, line => {
+    if line.contains("frame 3 at") { fail Lost {} }
+  }) fails Lost {}
+
+  expect run.dispatcher.frame == 4 and run.dispatcher.overruns == 2
+}
