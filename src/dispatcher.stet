@@ -8,8 +8,8 @@ import ./listings { count_listings }
 import ./micros { Micros, Total }
 import ./periods { is_once_per_period, listed_once_per_period }
 import ./rules {
-  Start, State, is_shed, listed_in, next_state, past_period, state_at, times_late, times_listed,
-  times_taken, work,
+  Start, State, is_quiet_at, is_shed, listed_in, next_state, past_period, state_at, times_late,
+  times_listed, times_taken, work,
 }
 import ./schedule { Count, Schedule, Table, TaskId, critical_budget, full_budget, is_overbooked }
 import ./timings { Timings }

@@ -26,6 +26,9 @@ pub fn skip_quiet_frames(edit state: Dispatcher, timings: Timings) {
   claim state.schedule == old state.schedule
   claim old state.frame <= state.frame <= max(old state.frame, timings.last)
   claim state.state() == state_at(table, (old state).state(), timings, state.frame)
+  claim every frame in old state.frame..state.frame {
+    is_quiet_at(table, (old state).state(), timings, frame)
+  }
 
   if state.lateness > 0 or state.frame >= timings.last { return }
   next = state.schedule.first_overbooked(state.frame, timings.last)
@@ -50,6 +53,12 @@ pub fn skip_quiet_frames(edit state: Dispatcher, timings: Timings) {
     prove if n > 0 {
       dispatch_quiet_frames.after(n).state.runs.by_task == runs_by(state, state.frame + n).by_task
     }
+  }
+
+  prove every end in state.frame..next + 1 {
+    state_at(table, state.state(), timings, end).lateness == 0
+  } by {
+    quiet_frames_only_run(state, timings, end)
   }
 
   proof quiet_frames_only_run(state, timings, next)

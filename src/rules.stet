@@ -99,6 +99,12 @@ pub spec fn state_at(table: Table, start: State, stretch: Timings, frame: Int) -
   next_state(table, before, times_taken(table, stretch, frame - 1))
 }
 
+// Whether a frame of that run starts on time, and doesn't overrun.
+pub spec fn is_quiet_at(table: Table, start: State, stretch: Timings, frame: Int) -> Bool {
+  state_at(table, start, stretch, frame).lateness == 0
+    and state_at(table, start, stretch, frame + 1).lateness == 0
+}
+
 // A stretch can be run in two goes.
 pub proof fn resumes(table: Table, start: State, stretch: Timings, middle: Int, end: Int) {
   require start.frame <= middle <= end

@@ -1,7 +1,7 @@
 // A run of a schedule, which prints its report as it goes.
 import ./dispatcher { Dispatcher, Outcome, outcome_buffer, skip_quiet_frames }
 import ./report
-import ./rules { resumes, state_at }
+import ./rules { is_quiet_at, resumes, state_at }
 import ./schedule { Count, Schedule }
 import ./timings { Timings }
 
@@ -44,6 +44,20 @@ pub fn Run.advance<E>(edit self, stretch: Timings, print: fn([u8]) fails E) {
     Dispatcher.dispatch.calls.size == stretch.last + 1 - start.frame
   }
 
+  // Each frame that overruns or starts late is reported, and in the plain mode so is every other.
+  claim if succeeds {
+    every number in start.frame..stretch.last + 1 {
+      if not @is_fast or not is_quiet_at(table, start, stretch, number) { is_reported(number) }
+    }
+  }
+
+  // A frame is reported with its own delay and overrun, and with the state that it left.
+  claim before report.write_frame(_, state, frame, _) {
+    state.state() == state_at(table, start, stretch, frame.number + 1)
+      and frame.started_late == state_at(table, start, stretch, frame.number).lateness
+      and frame.overrun == state.lateness
+  }
+
   while @dispatcher.frame <= stretch.last {
     decreases stretch.last + 1 - @dispatcher.frame
     invariant if not @is_fast {
@@ -54,10 +68,20 @@ pub fn Run.advance<E>(edit self, stretch: Timings, print: fn([u8]) fails E) {
     invariant @dispatcher.schedule == old @dispatcher.schedule
     invariant start.frame <= @dispatcher.frame <= stretch.last + 1
     invariant @dispatcher.state() == state_at(table, start, stretch, @dispatcher.frame)
+    invariant every number in start.frame..@dispatcher.frame {
+      if not @is_fast or not is_quiet_at(table, start, stretch, number) { is_reported(number) }
+    }
 
     spec from = @dispatcher.frame
     if @is_fast { skip_quiet_frames(edit @dispatcher, stretch) }
     proof resumes(table, start, stretch, from, @dispatcher.frame)
+    prove every number in from..@dispatcher.frame {
+      is_quiet_at(table, start, stretch, number)
+    } by {
+      resumes(table, start, stretch, from, number)
+      resumes(table, start, stretch, from, number + 1)
+    }
+
     frame = @dispatcher.dispatch(stretch, edit @outcomes)
     if @is_fast and frame.is_quiet() { continue }
 
@@ -67,6 +91,10 @@ pub fn Run.advance<E>(edit self, stretch: Timings, print: fn([u8]) fails E) {
     @reported = frame.number + 1
     print(@text)
   }
+}
+
+spec fn is_reported(number: Int) -> Bool {
+  any report.write_frame(_, _, frame, _) returned _ { frame.number == number }
 }
 
 pub fn Run.finish<E>(self, print: fn([u8]) fails E) {
