@@ -160,6 +160,13 @@ pub fn Dispatcher.dispatch(edit self, timings: Timings, edit outcomes: [Outcome]
       and @lateness <= old @lateness
   }
 
+  // A frame that starts on time loses nothing, if its budgets fit and no task exceeds its own.
+  claim if not was_late and full_budget(table, listed) <= table.minor {
+    if every id in listed { took[id] <= table.tasks[id].budget } {
+      @lateness == 0 and @tallies == old @tallies
+    }
+  }
+
   // A quiet frame changes nothing that's stored but the frame number.
   claim if result.is_quiet() {
     identical(self, Dispatcher { ..old self, frame: @frame, runs: @runs })

@@ -90,6 +90,9 @@ fn replay(
 }
 
 fn simulate(checked: Schedule, options: SimulateOptions, print: fn([u8]) fails Failure) {
+  // It runs just as many frames as it was asked to.
+  claim before Run.finish(finished, _) { finished.dispatcher.frame == options.frames }
+
   var simulated = Run(checked, options.fast)
   spikes = options.spikes(checked)
   simulation.each_stretch(

@@ -7,7 +7,7 @@ import ./timings { Timings }
 
 pub type Run {
   is_fast: Bool,
-  dispatcher: Dispatcher,
+  pub readonly dispatcher: Dispatcher,
   outcomes: List<Outcome>,
   reported: Count = 0,  // How many frames the report has covered.
   text: Text = "",      // Kept so that its memory is reused.

@@ -1,5 +1,6 @@
 // How long the tasks take in a stretch of frames. A run is a series of these stretches.
 import ./micros { Micros }
+import ./rules { listed_in }
 import ./schedule { Count, Schedule, TaskId }
 
 // The frame after it has to have a number too.
@@ -13,6 +14,13 @@ pub fn Timings.new(schedule: Schedule) -> Timings { Timings { last: 0, took: sch
 
 // Starts a stretch that ends with frame `last`, whose tasks take their budgets until they're set.
 pub fn Timings.reset(edit self, schedule: Schedule, last: FrameNumber) {
+  claim @last == last and @took.size == old @took.size
+
+  // No time is left over from an earlier stretch.
+  claim every id in listed_in(schedule.table, last) {
+    @took.get(id) == schedule.table.tasks[id].budget
+  }
+
   @last = last
   for id in schedule.table.tasks_in(last) { @took[id] = schedule.budgets[id] }
 }

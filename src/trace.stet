@@ -26,6 +26,13 @@ pub fn Reader.new(schedule: Schedule) -> Reader {
 
 // Reads the next line into `timings`. Returns false if it's blank.
 pub fn Reader.read(edit self, schedule: Schedule, bytes: [u8], edit timings: Timings) -> Bool {
+  // Each stretch ends after the one before it.
+  claim if succeeds and result {
+    @previous == timings.last and timings.last > (old @previous else -1)
+  }
+
+  claim if succeeds and not result { @previous == old @previous and timings == old timings }
+
   @line += 1
   var words = lines.content(@line, bytes).words()
   first = words.next() else return false
