@@ -1,0 +1,193 @@
+// Generates cases, and has a model that says what their reports should be. The model keeps an
+// absolute clock, counts every run, and shares no code with the program.
+import sim
+
+pub data ModelTask {
+  name: Text,
+  budget: Int,
+  period: Int?,
+  ran: Int = 0,
+  shed: Int = 0,
+  late: Int = 0,
+}
+
+// `recorded` has the time that a task took, by frame and task, where that isn't just its budget.
+pub data Case {
+  minor: Int,
+  tasks: List<ModelTask>,
+  frames: List<List<Int>>,
+  length: Int,
+  recorded: Map<(Int, Int), Int>,
+}
+
+// The critical budgets always fit, and the optional ones sometimes don't.
+pub fn any_case(length: Int) -> Case {
+  minor = any_minor()
+  size = sim.one_of([1, 2, 3, 4, 6])
+  var tasks = List<ModelTask>(), frames = List.filled(size, List<Int>())
+  for id in 0..Sim.below(7) {
+    period = if id < 3 and Sim.below(2) == 0 { size.gcd(1 + Sim.below(6)) } else { none }
+    budget = any_time(minor, if period is none { 8 } else { 4 })
+    tasks.push(ModelTask { name: "t{id}", budget, period })
+    for first in 0..size by (period else 1) {
+      if period is none and Sim.below(3) == 0 { continue }
+      edit frame = frames[first + Sim.below(period else 1)]
+      frame.insert(Sim.below(frame.size + 1), id)
+    }
+  }
+
+  var recorded = Map<(Int, Int), Int>()
+  rarity = sim.one_of([2, 8, 40, 200])
+  for frame in 0..length {
+    for id in frames[frame % size] {
+      if Sim.below(rarity) == 0 {
+        recorded[(frame, id)] = any_time(minor, sim.one_of([4, 12, 39]))
+      }
+    }
+  }
+
+  Case { minor, tasks, frames, length, recorded }
+}
+
+// From a microsecond to the longest that six frames can be, and around each change of unit.
+fn any_minor() -> Int {
+  if Sim.below(4) == 0 { return 1 + Sim.below(3_000_000) }
+  longest = Int.max_value() / 6
+  sim.one_of([1, 5, 12, 999, 1000, 12_000, 999_999, 1_000_000, 86_400_000_000, longest])
+}
+
+// Up to some twelfths of a minor frame. Most are whole twelfths, so that frames often end just on
+// their deadlines, or a microsecond to either side.
+pub fn any_time(minor: Int, twelfths: Int) -> Int {
+  longest = Int(i128(minor) * twelfths / 12)
+  if Sim.below(4) == 0 { return Sim.below(longest + 1) }
+  round = Int(i128(minor) * Sim.below(twelfths + 1) / 12)
+  (round + sim.one_of([0, 0, 0, 0, 1, -1])).clamp(0, longest)
+}
+
+// Writes a time by moving the point among its digits.
+pub fn shown(micros: i128) -> Text {
+  digits = "{micros}"
+  (places, unit) = match digits.size {
+    1..=3 => (0, "us")
+    4..=6 => (3, "ms")
+    else => (6, "s")
+  }
+
+  point = digits.size - places
+  var fraction = copy digits[point..]
+  while fraction.ends_with("0") { _ = fraction.pop() }
+  "{digits[..point]}{if fraction.is_empty() { "" } else { "." }}{fraction}{unit}"
+}
+
+pub fn Case.schedule_text(self) -> Text {
+  var file = "minor {shown(@minor)}\nmajor {@minor * @frames.size}us\n"
+  for task in @tasks {
+    file.add(match task.period {
+      some(period) =>
+        "task {task.name} critical {shown(task.budget)} every {shown(period * @minor)}\n"
+      none => "task {task.name} optional {task.budget}us\n"
+    })
+  }
+
+  for frame in @frames {
+    file.add("frame {frame.map(id => @tasks[id].name).join(" ")}\n")
+  }
+
+  file
+}
+
+pub fn Case.trace_lines(self) -> List<Text> {
+  var lines = List<Text>()
+  for frame in 0..@length {
+    var times = ""
+    for id, task in @tasks {
+      if @recorded.get((frame, id)) is some(took) { times.add(" {task.name}={shown(took)}") }
+    }
+
+    if not times.is_empty() or frame == @length - 1 { lines.push("{frame}{times}") }
+  }
+
+  lines
+}
+
+// The model doesn't line up the summary's columns.
+pub fn unaligned(report: Str) -> Text {
+  report.lines().map(line => line.words().list().join(" ")).join("\n")
+}
+
+pub fn Case.model_report(self, is_fast: Bool) -> Text {
+  minor = i128(@minor)
+  var tasks = copy @tasks, lines = List<Text>(), overruns = List<i128>()
+  var now = i128(0), cause = 0, quiet_since: Int? = none
+  for frame in 0..@length {
+    due = frame * minor
+    now = max(now, due)
+    delay = now - due
+    if delay == 0 { cause = frame }
+
+    var ran = List<Text>(), shed = List<Text>()
+    for id in @frames[frame % @frames.size] {
+      edit task = tasks[id]
+      if delay > 0 and task.period is none {
+        task.shed += 1
+        shed.push(task.name)
+        continue
+      }
+
+      took = @recorded.get((frame, id)) else task.budget
+      now += took
+      task.ran += 1
+      past = if task.period is some(period) {
+        now - (frame + 1).round_up(period) * minor
+      } else {
+        0
+      }
+
+      task.late += Int(past > 0)
+      ran.push(
+        "{task.name} {shown(took)}" + if past > 0 { " ({shown(past)} past its period)" } else { "" }
+      )
+    }
+
+    overrun = now - (due + minor)
+    if overrun > 0 { overruns.push(overrun) }
+
+    if is_fast and delay == 0 and overrun <= 0 {
+      if quiet_since is not none { _ = lines.pop() }
+      first = quiet_since else frame
+      quiet_since = first
+      span = if first == frame { "frame {frame}" } else { "frames {first}-{frame}" }
+      lines.push("{span}: nothing overran")
+      continue
+    }
+
+    quiet_since = none
+    var parts = List<Text>()
+    if delay > 0 { parts.push("started {shown(delay)} late") }
+    parts.push(if ran.is_empty() { "ran nothing" } else { "ran {ran.join(", ")}" })
+    if not shed.is_empty() {
+      parts.push("shed {shed.join(", ")} because frame {cause} overran")
+    }
+
+    if overrun > 0 { parts.push("overran by {shown(overrun)}") }
+    if overrun <= 0 and delay > 0 { parts.push("recovered") }
+    lines.push("frame {frame} at {shown(due)}: {parts.join("; ")}")
+  }
+
+  behind = now - @length * minor
+  ending = if behind > 0 { "still {shown(behind)} late" } else { "recovered" }
+  verdict = match overruns.max() {
+    some(worst) =>
+      "{overruns.size.with_noun("overrun", "overruns")}, the worst by {shown(worst)}, {ending}"
+    none => "no overruns"
+  }
+
+  lines.extend(["", "{@length.with_noun("frame", "frames")}, {verdict}", "task kind ran shed late"])
+  for task in tasks {
+    kind = if task.period is none { "optional" } else { "critical" }
+    lines.push("{task.name} {kind} {task.ran} {task.shed} {task.late}")
+  }
+
+  lines.join("\n")
+}
