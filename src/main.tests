@@ -1,5 +1,7 @@
 // These tests run the real main on a simulated machine.
+import sim
 import server/scenarios { CommandResult, run_command, start_command, write_file }
+import ./model { Case, any_case, any_time, shown, unaligned }
 
 const kiln: [u8] = embed "../examples/kiln.schedule"
 const kiln_trace: [u8] = embed "../examples/kiln.trace"
@@ -121,6 +123,76 @@ test "simulate gives each task its budget, unless it's asked for spikes" with sc
   })
 }
 
+test "a spike is up to one minor frame, unless an option says otherwise" with scenarios {
+  with_tool(() => {
+    spiky = "simulate kiln --frames 40 --spike-every 2"
+    expect run_command(spiky).stdout.contains("overran by")
+    expect run_command(spiky) == run_command("{spiky} --spike-up-to 10ms")
+  })
+}
+
+type Length = Int where 1 <= it <= 60
+
+// Runs a command in both modes, and compares each whole report with the model's.
+fn expect_model_reports(command: Str, case: Case) {
+  for is_fast in [false, true] {
+    result = run_command(if is_fast { "{command} --fast" } else { "{command}" })
+    expect result.exit_code == 0
+    expect unaligned(result.stdout) == case.model_report(is_fast)
+  }
+}
+
+test "replay prints what the model does" (length: Length) with scenarios {
+  case = any_case(length)
+  with_tool(() => {
+    write_file("s", case.schedule_text())
+    write_file("t", case.trace_lines().join("\n"))
+    expect_model_reports("replay s t", case)
+  })
+}
+
+// Returns the time of each task that a plain report shows taking anything but its budget.
+fn spikes_in(report: Str, case: Case) -> Map<(Int, Int), Int> {
+  var spikes = Map<(Int, Int), Int>()
+  for frame, line in report.lines()[..case.length] {
+    ran = line.split(';').first_where(part => part.contains(" ran ")) else ""
+    words = ran.words().list()
+    for id, task in case.tasks {
+      at = words.find(task.name) else continue
+      took = micros.parse(words[at + 1].trim_suffix(",")) else panic("a time follows a name")
+      if took != task.budget { spikes[(frame, id)] = took }
+    }
+  }
+
+  spikes
+}
+
+// Where the spikes fall is up to the program, so the model is given the ones that it reports.
+test "simulate prints what the model does" (length: Length, seed: Int) with scenarios {
+  case = any_case(length)
+  window = sim.one_of([1, 2, 3, 7, 20, 100])
+  longest = max(any_time(case.minor, sim.one_of([4, 12, 39])), 1)
+  options = "--spike-every {window} --spike-up-to {shown(longest)} --seed={seed}"
+  command = "simulate s --frames {length} {options}"
+  with_tool(() => {
+    write_file("s", case.schedule_text())
+    expect_model_reports("simulate s --frames {length}", Case { ..case, recorded: Map() })
+
+    report = run_command(command).stdout
+    spikes = spikes_in(report, case)
+    expect_model_reports(command, Case { ..case, recorded: spikes })
+    for (_, id), took in spikes { expect 1 <= took - case.tasks[id].budget <= longest }
+
+    // Each window has one spike, unless it fell on an empty frame, on a shed task or past the end.
+    for index, lines in report.lines()[..length].chunks(window).list() {
+      count = spikes.keys().count(((frame, _)) => frame / window == index)
+      may_miss = lines.size < window
+        or lines.any(line => line.contains("ran nothing") or line.contains("; shed "))
+      expect count == 1 or (count == 0 and may_miss)
+    }
+  })
+}
+
 test "simulate refuses options that make no sense" with scenarios {
   options = each(
     "",
@@ -163,6 +235,29 @@ test "the fast mode gets through the longest run at once" with scenarios {
   with_tool(() => {
     expect run_command("simulate kiln --fast --frames {Int.max_value()}")
       == CommandResult { stdout }
+  })
+}
+
+test "an overrun at the end of the longest run is placed and measured exactly" with scenarios {
+  stdout = """
+    frames 0-9223372036854775802: nothing overran
+    frame 9223372036854775803 at 92233720368547758.03s: ran sense 2ms, log 17ms; overran by 9ms
+    frame 9223372036854775804 at 92233720368547758.04s: started 9ms late; ran sense 2ms (1ms past its period), pid 4ms; shed display because frame 9223372036854775803 overran; overran by 5ms
+    frame 9223372036854775805 at 92233720368547758.05s: started 5ms late; ran sense 2ms, safety 3ms; shed log because frame 9223372036854775803 overran; recovered
+    frame 9223372036854775806: nothing overran
+
+    9,223,372,036,854,775,807 frames, 2 overruns, the worst by 9ms, recovered
+    task     kind                      ran  shed  late
+    sense    critical  9223372036854775807     0     1
+    pid      critical  4611686018427387904     0     0
+    safety   critical  2305843009213693952     0     0
+    display  optional  4611686018427387903     1     0
+    log      optional  4611686018427387902     1     0
+
+    """
+  with_tool(() => {
+    input = "9223372036854775803 log=17ms\n9223372036854775806"
+    expect run_command("replay kiln - --fast", input) == CommandResult { stdout }
   })
 }
 
