@@ -54,6 +54,20 @@ test "check warns of what's allowed but risky" with scenarios {
   })
 }
 
+test "a run is refused or warned just as check is" with scenarios {
+  command = each("replay s -", "simulate s --frames 1")
+  with_tool(() => {
+    write_file("s", "minor 1s\nmajor 1s\ntask a critical 2s every 1s\nframe a")
+    expect run_command(command).exit_code == 1 and run_command(command) == run_command("check s")
+
+    frames = "frame a\n".repeat(5)
+    write_file("s", "minor 1s\nmajor 5s\ntask a optional 2s\n{frames}")
+    result = run_command(command)
+    expect result.exit_code == 0 and result.stderr.lines().size == 5
+    expect result.stderr == run_command("check s").stderr
+  })
+}
+
 test "a mistake in a schedule file is placed, and its control characters are escaped"
     with scenarios {
   with_tool(() => {

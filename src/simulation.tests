@@ -33,6 +33,19 @@ test "each window has one spike" (frames: Small, window: Small, longest: Small, 
   }
 }
 
+test "spikes reach each frame of a window, each task of a frame and each length" {
+  checked = example()
+  var seen = Set<(Int, Int, Int)>()
+  each_stretch(checked, 3000, Spikes { window: 3, longest: 4, seed: 1 }, stretch => {
+    for id in checked.table.tasks_in(stretch.last) {
+      extra = stretch.took[id] - checked.budgets[id]
+      if extra > 0 { seen.add((stretch.last % 3, id, extra)) }
+    }
+  })
+
+  expect seen.has((each(0..3), each(0..2), each(1..=4)))
+}
+
 test "a seed gives the same run each time, however long it goes on" {
   spikes = Spikes { window: 4, longest: 1000, seed: 1 }
   expect extra_times(30, spikes) == extra_times(50, spikes)[..30]
