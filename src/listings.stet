@@ -47,8 +47,6 @@ proof fn positions_add_up(table: Table, id: TaskId, frames: Int) {
   if frames > 0 {
     positions_add_up(table, id, frames - 1)
     one_more_frame(table, id, frames - 1, table.frames.size)
-  } else {
-    prove every n in 0..table.frames.size + 1 { listed_by_position(table, id, 0, n) == 0 }
   }
 }
 

@@ -42,13 +42,8 @@ proof fn part_of_period(table: Table, id: TaskId, period: Int, start: Int, done:
   spec count = times_listed(table, id, start + done) - times_listed(table, id, start)
   claim 0 <= count <= 1 and if done == period { count == 1 }
 
-  first = start % table.frames.size
   period_is_inside_major_frame(start, period, table.frames.size)
   follows_table(table, id, start, done)
-  prove listings(table.frames[first..first + period], id) == 1
-  prove listings(table.frames[first..first + done], id)
-      + listings(table.frames[first + done..first + period], id)
-    == 1
 }
 
 // A run's frames are the table's, as long as they don't wrap around its end.
@@ -61,10 +56,7 @@ proof fn follows_table(table: Table, id: TaskId, start: Int, done: Int) {
   claim times_listed(table, id, start + done)
     == times_listed(table, id, start) + listings(table.frames[first..first + done], id)
 
-  if done > 0 {
-    follows_table(table, id, start, done - 1)
-    prove (start + done - 1) % table.frames.size == first + done - 1
-  }
+  if done > 0 { follows_table(table, id, start, done - 1) }
 }
 
 proof fn period_is_inside_major_frame(start: Int, period: Int, major: Int) {

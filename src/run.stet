@@ -60,13 +60,7 @@ pub fn Run.advance<E>(edit self, stretch: Timings, print: fn([u8]) fails E) {
 
   while @dispatcher.frame <= stretch.last {
     decreases stretch.last + 1 - @dispatcher.frame
-    invariant if not @is_fast {
-      Dispatcher.dispatch.calls.size == @dispatcher.frame - start.frame
-    }
 
-    invariant every Dispatcher.dispatch returned done { done.number < @dispatcher.frame }
-    invariant @dispatcher.schedule == old @dispatcher.schedule
-    invariant start.frame <= @dispatcher.frame <= stretch.last + 1
     invariant @dispatcher.state() == state_at(table, start, stretch, @dispatcher.frame)
     invariant every number in start.frame..@dispatcher.frame {
       if not @is_fast or not is_quiet_at(table, start, stretch, number) { is_reported(number) }
@@ -78,7 +72,6 @@ pub fn Run.advance<E>(edit self, stretch: Timings, print: fn([u8]) fails E) {
     prove every number in from..@dispatcher.frame {
       is_quiet_at(table, start, stretch, number)
     } by {
-      resumes(table, start, stretch, from, number)
       resumes(table, start, stretch, from, number + 1)
     }
 
