@@ -39,11 +39,16 @@ test "spikes reach each frame of a window, each task of a frame and each length"
   each_stretch(checked, 3000, Spikes { window: 3, longest: 4, seed: 1 }, stretch => {
     for id in checked.table.tasks_in(stretch.last) {
       extra = stretch.took[id] - checked.budgets[id]
-      if extra > 0 { seen.add((stretch.last % 3, id, extra)) }
+      if extra > 0 { seen.add((stretch.last % 6, id, extra)) }
     }
   })
 
-  expect seen.has((each(0..3), each(0..2), each(1..=4)))
+  // The windows and the table line up again every six frames.
+  for frame in 0..6 {
+    for id in checked.table.tasks_in(frame) {
+      for extra in 1..=4 { expect seen.has((frame, id, extra)) }
+    }
+  }
 }
 
 test "a seed gives the same run each time, however long it goes on" {
