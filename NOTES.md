@@ -12,6 +12,7 @@
 4. Every overrun is detected and reported.
 5. The fast mode reaches the same state as dispatching frame by frame.
 6. Dispatching a frame never allocates or frees memory.
+7. No frame is dropped or run twice, and the summary counts what really ran, was shed and was late.
 
 ## Other rules
 - A frame that ends exactly on its deadline hasn't overrun. One that ends after it has, even if that's only because it started late.
@@ -22,4 +23,4 @@
 - A schedule file's lines may come in any order. A `frame` line may be empty, but can't list a task twice. Names have ASCII letters, digits, `_` and `-`.
 - Every command warns, on standard error, of a frame whose full budgets don't fit, a task that's in no frame, and critical budgets that fill every frame.
 - A trace can't time a task twice in a frame, or in a frame that doesn't list it. It's run as it's read, so a mistake ends the report partway, with no summary.
-- A spike that falls on an empty frame or a shed task has no effect.
+- A spike that falls on an empty frame, on a shed task or past the end of the run has no effect.

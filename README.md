@@ -51,16 +51,40 @@ On the **simulated clock**, each task takes its budget. With `--spike-every N`, 
 
 ## What's proved
 
-These hold for every table and all timings.
+These hold for every table and all timings, from the point where the files have been read. src/rules.stet says what a frame and a run have to do, in the terms that the claims use.
 
-- The check accepts a table exactly when its critical budgets fit their frames and each critical task is listed once in each of its periods.
-- A critical task is never shed. In an accepted table, it runs exactly once in each of its periods, counted in frames.
-- An optional task is shed exactly when the frame before it overran.
-- Each overrun is detected and measured exactly, and a task is marked late exactly when it's critical and ends after its period by the clock.
+**The check**
+
+- It accepts a table exactly when its critical budgets fit their frames and each critical task is listed once in each of its periods.
+
+**A frame**
+
+- A critical task is never shed. An optional task is shed exactly when the frame before it overran.
+- Each overrun is detected and measured exactly. A task that ran is given its own time, and exactly how far past its period it ended by the clock.
+- A frame that starts on time, and whose tasks keep to budgets that fit, doesn't overrun, and none of its tasks is shed or late.
 - A late frame whose critical tasks keep to their budgets never falls further behind, and wins back all the time that those budgets leave spare.
-- The fast mode's jump reaches the same state as dispatching the quiet frames one by one, so it never passes an overrun.
-- Dispatching a frame, and jumping over quiet ones, never allocate or free memory.
+- Dispatching a frame, and jumping over quiet ones, never allocate or free memory. Writing the report does.
+
+**A run**
+
+- No frame is dropped. At every point, a critical task has run exactly once in each of its periods that's over, counted in frames, and at most once in the current one. The tasks of a frame that `--fast` jumps over count as having run.
+- The loop that both commands run goes to the next frame that has a trace line or a spike, or that ends the run, and stops just after it unless printing fails first. With `--fast` or without, it's then in the state that comes of running each frame once, in order.
+- No frame is dispatched twice. The plain mode dispatches them all, and `--fast` jumps only over quiet ones.
+- Each frame that overruns or starts late is passed to the report, with its own delay and overrun. In the plain mode, so is every other frame.
+- The counts of runs, sheds and late finishes that the summary is given are exact for each task.
+- When `simulate` gets to its summary, it has run just as many frames as `--frames` asked for.
+
+The proofs stop where the report's writer is called, so they say nothing of the text that's printed. They're about calls that return, and don't rule out a panic.
 
 ## What's only tested
 
-Reading the two kinds of file, matching timings to tasks, the simulated clock, the warnings, the loop that alternates jumps with dispatches, and the report's text and its counts for each task. Whole reports from both modes are compared with a separate model's, on generated tables and traces. Indexes and overflow are checked at run time wherever they aren't proved safe.
+- Reading the two kinds of file, and matching a trace's times to its tasks.
+- Where the simulated spikes fall, and how long they are.
+- The report's text and its printing, including the frame numbers in a `nothing overran` line.
+- The warnings, the reasons given for refusing a table, `check`'s overview, the options and the exit codes.
+
+Whole reports of `replay` and `simulate`, in both modes, are compared with those of a separate model, src/model.tests. Its tables, traces and options are generated, with minor frames from a microsecond up to thousands of years. For `simulate`, the model is given the spikes that the plain report shows, and those are checked against the options.
+
+## What's checked at run time
+
+Indexes and overflow, wherever they aren't proved safe, and that the loop is never asked to run to a frame that's already over. A failed check is a bug, and ends the program with exit code 101.

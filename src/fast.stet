@@ -21,7 +21,7 @@ pub fn skip_quiet_frames(edit state: Dispatcher, timings: Timings) {
   claim never allocates
   claim never frees
 
-  // The same again in terms of the rules, and for every call.
+  // The same again in terms of the rules, which doesn't depend on the plain loop returning.
   spec table = (old state).schedule.table
   claim state.schedule == old state.schedule
   claim old state.frame <= state.frame <= max(old state.frame, timings.last)
@@ -33,7 +33,8 @@ pub fn skip_quiet_frames(edit state: Dispatcher, timings: Timings) {
   if state.lateness > 0 or state.frame >= timings.last { return }
   next = state.schedule.first_overbooked(state.frame, timings.last)
 
-  // Each of those frames starts on time and fits, so the plain loop changes only the frame number.
+  // Each of those frames starts on time and fits, so the plain loop only runs its tasks and moves
+  // on.
   prove every n in 0..next - state.frame + 1 {
     identical(dispatch_quiet_frames.after(n).state, moved_to(state, state.frame + n))
   } by {
@@ -81,6 +82,7 @@ spec fn runs_by(state: Dispatcher, frame: Int) -> Runs {
   }
 }
 
+// By the rules too, frames that start on time and fit only add to the count of runs.
 proof fn quiet_frames_only_run(state: Dispatcher, timings: Timings, end: Int) {
   spec table = state.schedule.table
 
