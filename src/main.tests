@@ -126,6 +126,16 @@ test "a mistake in a trace ends the report there, with no summary" with scenario
   })
 }
 
+test "a trace whose lines end with CR alone is refused, and not taken for one comment"
+    with scenarios {
+  with_tool(() => {
+    expect run_command("replay kiln -", input: kiln_trace.replace("\n", "\r")) == CommandResult {
+      exit_code: 1,
+      stderr: "cyclic: -:1: a line has to end with LF or CR LF, and not with CR alone\n",
+    }
+  })
+}
+
 test "simulate gives each task its budget, unless it's asked for spikes" with scenarios {
   with_tool(() => {
     expect run_command("simulate kiln --frames 6") == run_command("replay kiln -", input: "5")
