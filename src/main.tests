@@ -175,6 +175,56 @@ test "replay prints what the model does" (length: Length) with scenarios {
   })
 }
 
+// Ends each line with any of `endings`, and adds blank lines and comments that look like content.
+fn laid_out(text: Str, endings: [Str]) -> Text {
+  comments = ["#", "# 900°C # hot", "#99 t0=1s", " # frame t0", "\t# task t9 optional 1s"]
+  var file = ""
+  for line in text.lines() {
+    if Sim.below(4) == 0 { file.add(sim.one_of(["", " "]) + sim.one_of(endings)) }
+    if Sim.below(4) == 0 { file.add(sim.one_of(comments) + sim.one_of(endings)) }
+    file.add(line)
+    if Sim.below(2) == 0 { file.add(sim.one_of(comments)) }
+    file.add(sim.one_of(endings))
+  }
+
+  file
+}
+
+// Each of these has one LF. The last two come from serial terminals.
+const line_endings: List<Text> = ["\n", "\r\n", "\n\r", "\r\r\n"]
+
+test "comments, blank lines and line endings don't change a report" (length: Length)
+    with scenarios {
+  case = any_case(length)
+  with_tool(() => {
+    write_file("s", laid_out(case.schedule_text(), line_endings))
+    write_file("t", laid_out(case.trace_lines().join("\n"), line_endings))
+    expect_model_reports("replay s t", case)
+  })
+}
+
+test "however a file's lines end, none is lost: the run is refused, or its report is right" (
+  length: Length,
+) with scenarios {
+  case = any_case(length)
+  odd_file = sim.one_of(["s", "t"])
+  odd_endings = sim.one_of([["\r"], line_endings + ["\r"]])
+  with_tool(() => {
+    for (name, text) in [("s", case.schedule_text()), ("t", case.trace_lines().join("\n"))] {
+      write_file(name, laid_out(text, if name == odd_file { odd_endings } else { line_endings }))
+    }
+
+    result = run_command("replay s t")
+    if result.exit_code == 0 {
+      expect unaligned(result.stdout) == case.model_report(false)
+    } else {
+      expect result.exit_code == 1 and result.stderr.contains("cyclic: {odd_file}:")
+      expect case.model_report(false).starts_with(unaligned(result.stdout))
+        and not result.stdout.contains("\n\n")
+    }
+  })
+}
+
 // Returns the time of each task that a plain report shows taking anything but its budget.
 fn spikes_in(report: Str, case: Case) -> Map<(Int, Int), Int> {
   var spikes = Map<(Int, Int), Int>()
