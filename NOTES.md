@@ -21,6 +21,7 @@
 - Shedding is blamed on the first of an unbroken series of overruns.
 - Periods are counted from frame 0, and a critical task may be in any frame of each one. Optional tasks have no period.
 - A schedule file's lines may come in any order. A `frame` line may be empty, but can't list a task twice. Names have ASCII letters, digits, `_` and `-`.
+- In both kinds of file, a line ends with LF or CR LF. A CR between two pieces of text is a mistake, even in a comment.
 - Every command warns, on standard error, of a frame whose full budgets don't fit, a task that's in no frame, and critical budgets that fill every frame.
 - A trace can't time a task twice in a frame, or in a frame that doesn't list it. It's run as it's read, so a mistake ends the report partway, with no summary.
 - A spike that falls on an empty frame, on a shed task or past the end of the run has no effect.

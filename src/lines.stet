@@ -6,6 +6,11 @@ pub data Mistake { line: Int?, message: Text }
 
 // Returns the part of a line that's before any comment.
 pub fn content(line: Int, bytes: [u8]) -> Str {
+  // An editor shows what follows a CR as another line, which a comment here would swallow.
+  if bytes.trim().has('\r') {
+    fail Mistake { line, message: "a line has to end with LF or CR LF, and not with CR alone" }
+  }
+
   bytes.cut('#').0.utf8() else fail Mistake { line, message: "this line isn't UTF-8" }
 }
 
