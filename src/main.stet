@@ -80,6 +80,14 @@ fn replay(
   var reader = trace.Reader(checked)
   var stretch = Timings(checked)
   io.reader_or_stdin(file.path()).each_line(line => {
+    // Each line is read, and if it has a frame, that's run with just the timings that it gave.
+    claim trace.Reader.read(bytes: line) called
+    claim if succeeds {
+      after trace.Reader.read(_, _, _, timings) returned true {
+        any Run.advance(_, given, _) returned _ { given == timings }
+      }
+    }
+
     has_frame = reader.read(checked, line, edit stretch) catch e { fail refusal(file.text(), e) }
     if has_frame { replayed.advance(stretch, print) }
   }) catch io.Error(e) {
