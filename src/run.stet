@@ -1,7 +1,9 @@
 // A run of a schedule, which prints its report as it goes.
 import ./dispatcher { Dispatcher, Outcome, outcome_buffer, skip_quiet_frames }
 import ./report
-import ./rules { is_quiet_at, resumes, state_at }
+import ./rules {
+  Start, is_quiet_at, is_shed, listed_in, past_period, resumes, state_at, times_taken,
+}
 import ./schedule { Count, Schedule }
 import ./timings { Timings }
 
@@ -58,6 +60,20 @@ pub fn Run.advance<E>(edit self, stretch: Timings, print: fn([u8]) fails E) {
       and frame.overrun == state.lateness
   }
 
+  // The report is given that frame's own tasks: which were shed, and the times of the others.
+  claim before report.write_frame(_, _, frame, outcomes) {
+    took = times_taken(table, stretch, frame.number)
+    began = Start { frame: frame.number, delay: frame.started_late, took }
+    every at, id in listed_in(table, frame.number) {
+      outcomes[at].task == id and match outcomes[at].fate {
+        :shed => is_shed(table, id, frame.started_late > 0)
+        :ran(time, late_by) => not is_shed(table, id, frame.started_late > 0)
+          and time == took[id]
+          and late_by == past_period(table, began, at)
+      }
+    }
+  }
+
   while @dispatcher.frame <= stretch.last {
     decreases stretch.last + 1 - @dispatcher.frame
 
@@ -91,6 +107,9 @@ spec fn is_reported(number: Int) -> Bool {
 }
 
 pub fn Run.finish<E>(self, print: fn([u8]) fails E) {
+  // The summary is of this run.
+  claim before report.summary(summed) { summed.state() == @dispatcher.state() }
+
   var quiet = ""
   report.write_quiet(edit quiet, @reported, @dispatcher.frame)
   print(quiet + report.summary(@dispatcher))
