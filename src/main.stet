@@ -25,7 +25,7 @@ data ReplayOptions {
 data SimulateOptions {
   fast: Bool,              // skip over the frames where nothing overran
   frames: Positive,        // how many minor frames to run
-  spike_every: Positive?,  // make one task exceed its budget in every N frames
+  spike_every: Positive?,  // in one of every N frames, make a task exceed its budget, if it runs
   spike_up_to: Text?,      // the most that it's exceeded by, such as 25ms (default: a minor frame)
   seed: Int = 1,           // chooses the spikes
 } where spike_up_to is none or spike_every is not none, "--spike-up-to needs --spike-every"
