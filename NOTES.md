@@ -1,9 +1,12 @@
 # Notes
 
 ## Open questions about the spec
-1. **Is a period counted in frames, or by the clock?** The spec sheds optional work only in the frames after an overrun, and never interrupts a task. So one long task can push the next critical one past any time on the clock, even though the critical budgets fit. Here a period is a number of minor frames, and no frame is ever dropped: a late frame starts late. A critical task that finishes after its period has ended by the clock is reported as late. Ruling that out would need the dispatcher to abort a running task.
-2. **When has the schedule recovered?** Here, as soon as one frame ends by its deadline.
-3. **What if the critical budgets don't fit?** The spec promises nothing then, so the table is refused. One that only overflows with its optional budgets is run, with a warning.
+1. **Is a period counted in frames, or by the clock?** The spec sheds optional work only in the frames after an overrun, and never interrupts a task. So one long task can push the next critical one past any time on the clock, even though the critical budgets fit. Here a period is a number of minor frames, and no frame is ever dropped: a late frame starts late. A critical task that finishes after its period has ended by the clock is reported as late. Ruling that out would need the dispatcher to abort a running task. Counting in frames also lets a task be first in one period and last in the next, so one that's due every 40ms can go 70ms between runs.
+2. **When has the schedule recovered?** Here, as soon as one frame ends by its deadline. So an optional task that always follows a frame whose budgets don't fit never runs, though the summary may say "recovered". No warning names that task.
+3. **What if the critical budgets don't fit?** The spec promises nothing then, so the table is refused.
+4. **Should a table be refused if its optional budgets make a critical task late?** Here it's run, with a warning that the frame overruns, and `check` says "ok". With 10ms frames, an optional 25ms task ahead of a critical one that's due every 10ms makes that one late in three periods running, though no task exceeds its budget. The check could refuse such a table, or name the task in a warning.
+5. **Should an empty trace be a mistake?** Here it gives "0 frames, no overruns" and exit code 0, so a recorder that wrote nothing can pass for a clean run.
+6. **Should spikes be aimed only at frames that have tasks?** Here they fall on any frame, so a table that's idle in three frames of four gets a quarter of them.
 
 ## Rules that must always hold
 1. A critical task is never shed.

@@ -67,10 +67,11 @@ These hold for every table and all timings, from the point where the files have 
 
 **A run**
 
-- No frame is dropped. At every point, a critical task has run exactly once in each of its periods that's over, counted in frames, and at most once in the current one. The tasks of a frame that `--fast` jumps over count as having run.
-- The loop that both commands run goes to the next frame that has a trace line or a spike, or that ends the run, and stops just after it unless printing fails first. With `--fast` or without, it's then in the state that comes of running each frame once, in order.
+- No frame is dropped. At every point, a critical task has run exactly once in each of its periods that's over, counted in frames, and at most once in the current one. By the clock it can still be late, even if every task keeps to its budget, when a frame's optional budgets don't fit. The tasks of a frame that `--fast` jumps over count as having run.
+- `replay` runs each frame that it reads from the trace, with the times that it read.
+- Both commands run one loop, which is given a frame to go to, and stops just after it unless printing fails first. With `--fast` or without, it's then in the state that comes of running each frame once, in order.
 - No frame is dispatched twice. The plain mode dispatches them all, and `--fast` jumps only over quiet ones.
-- Each frame that overruns or starts late is passed to the report, with its own delay and overrun. In the plain mode, so is every other frame.
+- Each frame that overruns or starts late is passed to the report, with its own delay and overrun, which of its tasks were shed, and the times of the others. In the plain mode, so is every other frame.
 - The counts of runs, sheds and late finishes that the summary is given are exact for each task.
 - When `simulate` gets to its summary, it has run just as many frames as `--frames` asked for.
 
@@ -79,11 +80,11 @@ The proofs stop where the report's writer is called, so they say nothing of the 
 ## What's only tested
 
 - Reading the two kinds of file, and matching a trace's times to its tasks.
-- Where the simulated spikes fall, and how long they are.
+- Where the simulated spikes fall, how long they are, and that each one reaches the loop.
 - The report's text and its printing, including the frame numbers in a `nothing overran` line.
 - The warnings, the reasons given for refusing a table, `check`'s overview, the options and the exit codes.
 
-Whole reports of `replay` and `simulate`, in both modes, are compared with those of a separate model, src/model.tests. Its tables, traces and options are generated, with minor frames from a microsecond up to thousands of years. For `simulate`, the model is given the spikes that the plain report shows, and those are checked against the options.
+Whole reports of `replay` and `simulate`, in both modes, are compared with those of a separate model, src/model.tests. Its tables, traces and options are generated, with minor frames from a microsecond up to thousands of years. The files are also tried with comments, blank lines and each kind of line ending. For `simulate`, the model is given the spikes that the plain report shows, and those are checked against the options.
 
 ## What's checked at run time
 
