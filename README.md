@@ -45,7 +45,7 @@ Times are in `us`, `ms` or `s`, and come to whole microseconds. A period is a wh
 
 ## Timings
 
-A **trace** has a line for each frame that was recorded, in rising order, such as `3 sense=1.9ms log=21ms`. Frames are numbered from 0 at the start of the run, which ends with the last one in the trace. Tasks and frames that are left out take their budgets. `-` reads the trace from standard input.
+A **trace** has a line for each frame that was recorded, in rising order, such as `3 sense=1.9ms log=21ms`. Frames are numbered from 0 at the start of the run, which ends with the last one in the trace. Tasks and frames that are left out take their budgets. `-` reads the trace from standard input. A trace with no frames is a mistake.
 
 On the **simulated clock**, each task takes its budget. With `--spike-every N`, one of every N frames is picked, and one of its tasks takes longer, by up to `--spike-up-to` or else one minor frame. The spike is lost if that frame is empty or that task is shed, so a table that's mostly idle gets fewer. The same `--seed` gives the same run.
 

@@ -76,6 +76,11 @@ fn replay(
   options: ReplayOptions,
   print: fn([u8]) fails Failure,
 ) {
+  // There's no summary unless the trace had a frame line, and a frame has been run.
+  claim before Run.finish(finished, _) {
+    trace.Reader.read returned true and finished.dispatcher.frame > 0
+  }
+
   var replayed = Run(checked, options.fast)
   var reader = trace.Reader(checked)
   var stretch = Timings(checked)
@@ -92,6 +97,10 @@ fn replay(
     if has_frame { replayed.advance(stretch, print) }
   }) catch io.Error(e) {
     fail Failure.cannot_run("{e}")
+  }
+
+  if replayed.dispatcher.frame == 0 {
+    fail refusal(file.text(), Mistake { line: none, message: "the trace has no frames" })
   }
 
   replayed.finish(print)

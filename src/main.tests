@@ -62,7 +62,7 @@ test "a run is refused or warned just as check is" with scenarios {
 
     frames = "frame a\n".repeat(5)
     write_file("s", "minor 1s\nmajor 5s\ntask a optional 2s\n{frames}")
-    result = run_command(command)
+    result = run_command(command, input: "0")
     expect result.exit_code == 0 and result.stderr.lines().size == 5
     expect result.stderr == run_command("check s").stderr
   })
@@ -108,11 +108,49 @@ test "replay reports what ran, what was shed and why" with scenarios {
   })
 }
 
-test "the summary covers an empty trace, and one that ends late" with scenarios {
+test "the summary covers a trace that ends late" with scenarios {
   with_tool(() => {
-    expect run_command("replay kiln -").stdout.starts_with("\n0 frames, no overruns\n")
     expect run_command("replay kiln -", input: "0 pid=6ms").stdout
       .contains("\n1 frame, 1 overrun, the worst by 1ms, still 1ms late\n")
+  })
+}
+
+const one_frame = """
+  minor 10ms
+  major 10ms
+  task a critical 2ms every 10ms
+  task o optional 3ms
+  frame a o
+  """
+
+test "a trace that has no frame line is a mistake" with scenarios {
+  input = each("", "# recorder started\n\n", " \t\r\n#0", "\u{feff}")
+  name = each("t", "-")
+  mode = each("", " --fast")
+  with_tool(() => {
+    write_file("s", one_frame)
+    write_file("t", input)
+    expect run_command("replay s {name}{mode}", input)
+      == CommandResult { exit_code: 1, stderr: "cyclic: {name}: the trace has no frames\n" }
+  })
+}
+
+test "a frame's number alone is a frame line" with scenarios {
+  input = "# recorder started\n0\n"
+  summary = """
+
+    1 frame, no overruns
+    task  kind      ran  shed  late
+    a     critical    1     0     0
+    o     optional    1     0     0
+
+    """
+  with_tool(() => {
+    write_file("s", one_frame)
+    expect run_command("replay s -", input)
+      == CommandResult { stdout: "frame 0 at 0us: ran a 2ms, o 3ms\n{summary}" }
+    expect run_command("replay s - --fast", input)
+      == CommandResult { stdout: "frame 0: nothing overran\n{summary}" }
   })
 }
 
