@@ -2,6 +2,7 @@
 import cli
 import io
 import system
+import ./lateness { worst_lateness }
 import ./lines { Mistake }
 import ./micros
 import ./overview
@@ -38,8 +39,9 @@ type Failure = refused(messages: List<Text>) | cannot_run(Text) | output_lost(io
 
 fn main() -> u8 {
   command = cli.read<Command>("cyclic") catch e { return cli.report(e) }
+  var exit_code: u8 = 0
   io.with_stdout(add => {
-    execute(command, bytes => add(bytes) catch e { fail Failure.output_lost(e) })
+    exit_code = execute(command, bytes => add(bytes) catch e { fail Failure.output_lost(e) })
   }) catch e {
     return match e {
       Failure(failure) => report_failure(failure)
@@ -47,15 +49,18 @@ fn main() -> u8 {
     }
   }
 
-  0
+  exit_code
 }
 
-fn execute(command: Command, print: fn([u8]) fails Failure) {
+// Returns the exit code for a command that has printed its whole answer.
+fn execute(command: Command, print: fn([u8]) fails Failure) -> u8 {
   match command {
-    :check(file) => print(overview.text(load_schedule(file).table))
+    :check(file) => return check(load_schedule(file), print)
     :replay(file, trace_file, options) => replay(load_schedule(file), trace_file, options, print)
     :simulate(file, options) => simulate(load_schedule(file), options, print)
   }
+
+  0
 }
 
 fn load_schedule(file: cli.File) -> Schedule {
@@ -67,6 +72,23 @@ fn load_schedule(file: cli.File) -> Schedule {
 
   for warning in overview.warnings(table) { complain("{file.text()}: warning: {warning}") }
   checked
+}
+
+fn check(checked: Schedule, print: fn([u8]) fails Failure) -> u8 {
+  print(overview.frames(checked.table))
+  worst = worst_lateness(checked)
+  if worst.all(lateness => lateness.by == 0) {
+    print(overview.ok_line(checked.table))
+    return 0
+  }
+
+  for id, lateness in worst {
+    if lateness.by > 0 {
+      print(overview.not_ok_line(checked.table.tasks[id].name, lateness))
+    }
+  }
+
+  1
 }
 
 // Each line is run as it's read, so a trace can be of any length.

@@ -1,9 +1,10 @@
 // Describes a table that has passed the check: how full it is, and what may still go wrong.
 import unicode
+import ./lateness { Lateness }
 import ./micros
 import ./schedule { Table }
 
-pub fn text(table: Table) -> Text {
+pub fn frames(table: Table) -> Text {
   var rows: List<List<Text>> = [["frame", "critical", "optional", "tasks"]]
   for position, frame in table.frames {
     critical = table.critical_load(frame)
@@ -12,10 +13,18 @@ pub fn text(table: Table) -> Text {
     rows.push(["{position}", micros.text(critical), micros.text(optional), names])
   }
 
-  frames = table.frames.size.with_noun("minor frame", "minor frames")
   unicode.format_table(rows, [:right, :right, :right])
-    + "ok: {frames} of {micros.text(table.minor)}. "
+}
+
+pub fn ok_line(table: Table) -> Text {
+  count = table.frames.size.with_noun("minor frame", "minor frames")
+  "ok: {count} of {micros.text(table.minor)}. "
     + "The critical budgets fit, and each critical task is listed once in each period.\n"
+}
+
+pub fn not_ok_line(name: Str, worst: Lateness) -> Text {
+  "not ok: {name} can finish {micros.text(worst.by)} past its period "
+    + "when minor frame {worst.cause} uses its budgets\n"
 }
 
 pub fn warnings(table: Table) -> List<Text> {

@@ -23,6 +23,10 @@ examples=$(dirname "$0")/../examples
 expect_exit 0 "$PROGRAM" check "$examples/kiln.schedule"
 expect_text out 'ok: 4 minor frames of 10ms'
 
+printf 'minor 1s\nmajor 1s\ntask o optional 2s\ntask a critical 1s every 1s\nframe o a\n' > late
+expect_exit 1 "$PROGRAM" check late
+expect_text out 'not ok: a can finish 2s past its period'
+
 expect_exit 2 "$PROGRAM" check missing
 expect_text err 'no such file or folder'
 
@@ -41,4 +45,7 @@ if [ -w /dev/full ]; then
     expect_exit 3 sh -c '"$@" > /dev/full' sh "$PROGRAM" replay "$examples/kiln.schedule" trace
     expect_text err 'the output is incomplete'
   done
+
+  # Nor is it blamed on the table.
+  expect_exit 3 sh -c '"$@" > /dev/full' sh "$PROGRAM" check late
 fi

@@ -1,0 +1,54 @@
+// How late each critical task can be, in any run where no task exceeds its budget.
+//
+// The worst begins with a frame that starts on time and uses its full budgets. The frames after it
+// shed their optional tasks, and each wins back the time that its critical budgets leave spare.
+import ./micros { Total }
+import ./schedule { Schedule }
+
+// `cause` is the minor frame that started on time and began the overruns. It means nothing if `by`
+// is 0.
+pub data Lateness { by: Total = 0, cause: Size = 0 }
+
+// Returns the most by which each task can finish past its period, by its id.
+pub fn worst_lateness(schedule: Schedule) -> List<Lateness> {
+  table = schedule.table
+  var worst = List.filled(table.tasks.size, Lateness {})
+  var delay = Lateness {}  // The latest that the frame can start.
+
+  // Overruns can carry over into the second major frame. A third would add nothing, since a late
+  // frame never falls further behind.
+  for number in 0..2 * table.frames.size {
+    position = number % table.frames.size
+    var full: i128 = 0, critical: i128 = 0
+    for id in table.frames[position] {
+      full += table.tasks[id].budget
+      :critical(period) = table.tasks[id].kind else continue
+      critical += table.tasks[id].budget
+      period_end = i128(period - position % period) * table.minor
+      worst[id] = worse(worst[id], past_deadline(position, delay, full, critical, period_end))
+    }
+
+    delay = past_deadline(position, delay, full, critical, table.minor)
+  }
+
+  worst
+}
+
+// How far past a deadline some of a frame's work can end. The frame either starts on time and does
+// the `full` work, or starts late and does just the `critical` part.
+fn past_deadline(
+  position: Size,
+  delay: Lateness,
+  full: Total,
+  critical: Total,
+  deadline: Total,
+) -> Lateness {
+  if_on_time = Lateness { by: max(full - deadline, 0), cause: position }
+  if_late = Lateness { by: max(delay.by + critical - deadline, 0), cause: delay.cause }
+  worse(if_on_time, if_late)
+}
+
+// A tie goes to the lower frame.
+fn worse(a: Lateness, b: Lateness) -> Lateness {
+  if b.by > a.by or (b.by == a.by and b.cause < a.cause) { b } else { a }
+}
