@@ -1,7 +1,7 @@
 // These tests run the real main on a simulated machine.
 import sim
 import server/scenarios { CommandResult, run_command, start_command, write_file }
-import ./model { Case, any_case, any_time, shown, unaligned }
+import ./model { Case, any_case, any_overbooked_case, any_time, shown, unaligned }
 
 const kiln: [u8] = embed "../examples/kiln.schedule"
 const kiln_trace: [u8] = embed "../examples/kiln.trace"
@@ -313,6 +313,21 @@ test "replay prints what the model does" (length: Length) with scenarios {
     write_file("s", case.schedule_text())
     write_file("t", case.trace_lines().join("\n"))
     expect_model_reports("replay s t", case)
+  })
+}
+
+test "check finds the late tasks that the model does" (is_overbooked: Bool) with scenarios {
+  case = if is_overbooked { any_overbooked_case() } else { any_case(0) }
+  expected = case.model_not_ok_lines()
+  with_tool(() => {
+    write_file("s", case.schedule_text())
+    result = run_command("check s")
+    verdict = result.stdout.lines()[1 + case.frames.size..]
+    if expected.is_empty() {
+      expect result.exit_code == 0 and verdict.size == 1 and verdict[0].starts_with("ok: ")
+    } else {
+      expect result.exit_code == 1 and verdict.join("\n") == expected.join("\n")
+    }
   })
 }
 

@@ -49,6 +49,16 @@ pub fn any_case(length: Int) -> Case {
   Case { minor, tasks, frames, length, recorded }
 }
 
+// A table with no trace, whose optional tasks can be long enough to delay many frames.
+pub fn any_overbooked_case() -> Case {
+  var case = any_case(0)
+  for edit task in case.tasks {
+    if task.period is none { task.budget = any_time(case.minor, sim.one_of([12, 24, 71])) }
+  }
+
+  case
+}
+
 // From a microsecond to the longest that six frames can be, and around each change of unit.
 fn any_minor() -> Int {
   if Sim.below(4) == 0 { return 1 + Sim.below(3_000_000) }
@@ -190,4 +200,51 @@ pub fn Case.model_report(self, is_fast: Bool) -> Text {
   }
 
   lines.join("\n")
+}
+
+// How late a task was at worst, and the minor frame that began those overruns.
+pub data Worst { by: i128 = 0, cause: Int = 0 }
+
+// Each task's worst in a run where, for each frame in turn, task `id` takes `took(frame, id)`.
+pub fn Case.worst_in_run(self, frames: Int, took: fn(Int, Int) -> Int) -> List<Worst> {
+  minor = i128(@minor)
+  var worst = List.filled(@tasks.size, Worst {}), now = i128(0), cause = 0
+  for frame in 0..frames {
+    now = max(now, frame * minor)
+    is_late = now > frame * minor
+    if not is_late { cause = frame % @frames.size }
+    for id in @frames[frame % @frames.size] {
+      if is_late and @tasks[id].period is none { continue }
+      now += took(frame, id)
+      period = @tasks[id].period else continue
+      past = now - (frame + 1).round_up(period) * minor
+      if (past, -cause) > (worst[id].by, -worst[id].cause) { worst[id] = Worst { by: past, cause } }
+    }
+  }
+
+  worst
+}
+
+// Returns check's "not ok" lines. For each minor frame, it tries a long run in which tasks take no
+// time before that frame, and their budgets from then on.
+pub fn Case.model_not_ok_lines(self) -> List<Text> {
+  var lines = List<Text>()
+  runs = List.filled_by(@frames.size, first => {
+    @worst_in_run(6 * @frames.size, (frame, id) => if frame < first {
+      0
+    } else {
+      @tasks[id].budget
+    })
+  })
+
+  for id, task in @tasks {
+    worst = runs.map(run => run[id]).min_by(each => (-each.by, each.cause)) else panic("a frame")
+    if worst.by == 0 { continue }
+    lines.push(
+      "not ok: {task.name} can finish {shown(worst.by)} past its period "
+        + "when minor frame {worst.cause} uses its budgets"
+    )
+  }
+
+  lines
 }

@@ -33,3 +33,13 @@ expect_modes_agree simulate large --frames 100000 --spike-every 1000
 # A year of the kiln, with a spike in every hour.
 "$PROGRAM" simulate "$kiln" --frames 3153600000 --spike-every 360000 --fast > year
 grep -Eq '^sense +critical +3153600000 +0 ' year
+
+# 60,000 minor frames with no time to recover in, so that each one's overrun reaches all the others.
+awk 'BEGIN {
+  print "minor 1ms\nmajor 60s\ntask a critical 1ms every 1ms\ntask o optional 1us\ntask p optional 5ms"
+  for (f = 0; f < 60000; f++) print "frame a", (f == 59999 ? "p" : "o")
+}' > tight
+code=0
+"$PROGRAM" check tight > verdict 2> warnings || code=$?
+[ "$code" = 1 ]
+[ "$(tail -n 1 verdict)" = 'not ok: a can finish 5ms past its period when minor frame 59999 uses its budgets' ]
