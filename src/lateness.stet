@@ -2,15 +2,32 @@
 //
 // The worst begins with a frame that starts on time and uses its full budgets. The frames after it
 // shed their optional tasks, and each wins back the time that its critical budgets leave spare.
-import ./micros { Total }
-import ./schedule { Schedule }
+part bounds
+
+import ./micros { Micros, Total }
+import ./rules { Finish, Start, keeps_budgets, listed_in, past_period, state_after, work }
+import ./schedule { Schedule, Table, TaskId, critical_budget, full_budget, is_sound }
 
 // `cause` is the minor frame that started on time and began the overruns. It means nothing if `by`
 // is 0.
 pub data Lateness { by: Total = 0, cause: Size = 0 }
 
+pub spec fn is_never_worse(table: Table, id: Int, worst: Lateness) -> Bool {
+  every finish: Finish {
+    if finish.is_within_budgets(table, id) and finish.late_by(table) > 0 {
+      finish.late_by(table) < worst.by
+        or (finish.late_by(table) == worst.by and finish.cause(table) >= worst.cause)
+    }
+  }
+}
+
 // Returns the most by which each task can finish past its period, by its id.
 pub fn worst_lateness(schedule: Schedule) -> List<Lateness> {
+  claim result.size == schedule.table.tasks.size
+
+  // No run within the budgets makes a task any later, or just as late from a lower frame.
+  claim every id, worst in result { is_never_worse(schedule.table, id, worst) }
+
   table = schedule.table
   var worst = List.filled(table.tasks.size, Lateness {})
   var delay = Lateness {}  // The latest that the frame can start.
@@ -18,19 +35,37 @@ pub fn worst_lateness(schedule: Schedule) -> List<Lateness> {
   // Overruns can carry over into the second major frame. A third would add nothing, since a late
   // frame never falls further behind.
   for number in 0..2 * table.frames.size {
+    invariant worst.size == table.tasks.size
+    invariant as_bound(delay) == latest_start(table, number)
+    invariant every earlier in 0..number {
+      covers(table, worst, earlier, listed_in(table, earlier).size)
+    }
+
     position = number % table.frames.size
     var full: i128 = 0, critical: i128 = 0
-    for id in table.frames[position] {
+    for at, id in table.frames[position] {
+      invariant worst.size == table.tasks.size
+      invariant full == full_budget(table, table.frames[position][..at])
+      invariant critical == critical_budget(table, table.frames[position][..at])
+      invariant every earlier in 0..number {
+        covers(table, worst, earlier, listed_in(table, earlier).size)
+      }
+
+      invariant covers(table, worst, number, at)
+
       full += table.tasks[id].budget
       :critical(period) = table.tasks[id].kind else continue
       critical += table.tasks[id].budget
       period_end = i128(period - position % period) * table.minor
-      worst[id] = worse(worst[id], past_deadline(position, delay, full, critical, period_end))
+      found = past_deadline(position, delay, full, critical, period_end)
+      prove as_bound(found) == latest_finish(table, number, at)
+      worst[id] = worse(worst[id], found)
     }
 
     delay = past_deadline(position, delay, full, critical, table.minor)
   }
 
+  proof covers_every_run(table, worst)
   worst
 }
 

@@ -6,6 +6,7 @@ import ./lateness { worst_lateness }
 import ./lines { Mistake }
 import ./micros
 import ./overview
+import ./rules { is_never_late }
 import ./run { Run }
 import ./schedule { Positive, Schedule }
 import ./schedule_file
@@ -75,6 +76,9 @@ fn load_schedule(file: cli.File) -> Schedule {
 }
 
 fn check(checked: Schedule, print: fn([u8]) fails Failure) -> u8 {
+  // It says "ok" only if no run within the budgets has a late task.
+  claim before overview.ok_line(_) { is_never_late(checked.table) }
+
   print(overview.frames(checked.table))
   worst = worst_lateness(checked)
   if worst.all(lateness => lateness.by == 0) {

@@ -114,3 +114,58 @@ pub proof fn resumes(table: Table, start: State, stretch: Timings, middle: Int, 
 
   if middle < end { resumes(table, start, stretch, middle, end - 1) }
 }
+
+// The state after a whole run, in whose nth frame task `id` would take `run[n][id]`.
+pub spec fn state_after(table: Table, run: [List<Micros>]) -> State {
+  claim result.frame == run.size and result.lateness >= 0
+
+  if run.last() is some(took) {
+    return next_state(table, state_after(table, run[..run.size - 1]), took)
+  }
+
+  counts = table.tasks.map(_ => 0)
+  State {
+    frame: 0,
+    lateness: 0,
+    cause: 0,
+    overruns: 0,
+    worst_overrun: 0,
+    ran: counts,
+    shed: counts,
+    late: counts,
+  }
+}
+
+pub spec fn keeps_budgets(table: Table, frame: Int, took: [Micros]) -> Bool {
+  every id in listed_in(table, frame) { (took.get(id) else 0) <= table.tasks[id].budget }
+}
+
+// One time that a task finishes. It's at position `at` of the frame that follows the `earlier`
+// ones, and in that frame task `id` would take `took[id]`.
+pub spec data Finish { earlier: List<List<Micros>>, took: List<Micros>, at: Int }
+
+// Whether it's this task that finishes, in a run where no task has exceeded its budget.
+pub spec fn Finish.is_within_budgets(self, table: Table, id: Int) -> Bool {
+  listed_in(table, @earlier.size).get(@at) == id
+    and keeps_budgets(table, @earlier.size, @took)
+    and every frame, took in @earlier { keeps_budgets(table, frame, took) }
+}
+
+pub spec fn Finish.late_by(self, table: Table) -> Int {
+  delay = state_after(table, @earlier).lateness
+  past_period(table, Start { frame: @earlier.size, delay, took: @took }, @at)
+}
+
+// For a finish that's late, the minor frame that started on time and began the overruns.
+pub spec fn Finish.cause(self, table: Table) -> Int {
+  next_state(table, state_after(table, @earlier), @took).cause % table.frames.size
+}
+
+// No critical task is ever late in a run of any length, so long as no task exceeds its budget.
+pub spec fn is_never_late(table: Table) -> Bool {
+  every id in 0..table.tasks.size {
+    every finish: Finish {
+      if finish.is_within_budgets(table, id) { finish.late_by(table) == 0 }
+    }
+  }
+}

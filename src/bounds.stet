@@ -1,0 +1,187 @@
+// Why two major frames are enough to find the worst of every run.
+part of lateness
+
+// A Lateness whose numbers have no limit.
+spec data Bound { by: Int, cause: Int }
+
+spec fn as_bound(lateness: Lateness) -> Bound { Bound { by: lateness.by, cause: lateness.cause } }
+
+spec fn is_no_worse(a: Bound, b: Bound) -> Bool {
+  a.by <= 0 or a.by < b.by or (a.by == b.by and a.cause >= b.cause)
+}
+
+// How far past a deadline some of a minor frame's tasks can end.
+spec fn latest_end(
+  table: Table,
+  position: Int,
+  delay: Bound,
+  tasks: [TaskId],
+  deadline: Int,
+) -> Bound {
+  on_time = max(full_budget(table, tasks) - deadline, 0)
+  late = max(delay.by + critical_budget(table, tasks) - deadline, 0)
+  if late > on_time or (late == on_time and delay.cause < position) {
+    Bound { by: late, cause: delay.cause }
+  } else {
+    Bound { by: on_time, cause: position }
+  }
+}
+
+// How late a run's nth frame can start.
+spec fn latest_start(table: Table, frame: Int) -> Bound {
+  claim result.by >= 0
+
+  if frame <= 0 { return Bound { by: 0, cause: 0 } }
+  before = latest_start(table, frame - 1)
+  latest_end(
+    table,
+    (frame - 1) % table.frames.size,
+    before,
+    listed_in(table, frame - 1),
+    table.minor,
+  )
+}
+
+// How far past its period the task at position `at` of a run's nth frame can finish.
+spec fn latest_finish(table: Table, frame: Int, at: Int) -> Bound {
+  listed = listed_in(table, frame)
+  id = listed.get(at) else return Bound { by: 0, cause: 0 }
+  some(:critical(period)) = table.tasks.get(id)?.kind else return Bound { by: 0, cause: 0 }
+  position = frame % table.frames.size
+  period_end = (period - position % period) * table.minor
+  latest_end(table, position, latest_start(table, frame), listed[..at + 1], period_end)
+}
+
+// Whether `worst` allows for each of a frame's first `count` tasks.
+spec fn covers(table: Table, worst: [Lateness], frame: Int, count: Int) -> Bool {
+  every at, id in listed_in(table, frame) {
+    if at < count {
+      id < worst.size and is_no_worse(latest_finish(table, frame, at), as_bound(worst[id]))
+    }
+  }
+}
+
+proof fn covers_every_run(table: Table, worst: [Lateness]) {
+  require is_sound(table), worst.size == table.tasks.size
+  require every frame in 0..2 * table.frames.size {
+    covers(table, worst, frame, listed_in(table, frame).size)
+  }
+
+  claim every id, lateness in worst { is_never_worse(table, id, lateness) } by {
+    prove every finish: Finish {
+      if finish.is_within_budgets(table, id) {
+        is_no_worse(
+          Bound { by: finish.late_by(table), cause: finish.cause(table) },
+          as_bound(lateness),
+        )
+      }
+    } by {
+      frame = finish.earlier.size
+      twin = table.frames.size + frame % table.frames.size
+      finish_is_bounded(table, finish, id)
+      second_lap_is_worst(table, frame)
+      prove twin % table.frames.size == frame % table.frames.size
+      prove covers(table, worst, twin, listed_in(table, twin).size)
+      prove is_no_worse(
+        latest_finish(table, frame, finish.at),
+        latest_finish(table, twin, finish.at),
+      )
+      prove is_no_worse(latest_finish(table, twin, finish.at), as_bound(lateness))
+    }
+  }
+}
+
+proof fn finish_is_bounded(table: Table, finish: Finish, id: Int) {
+  require is_sound(table), finish.is_within_budgets(table, id)
+  claim is_no_worse(
+    Bound { by: finish.late_by(table), cause: finish.cause(table) },
+    latest_finish(table, finish.earlier.size, finish.at),
+  )
+
+  frame = finish.earlier.size
+  listed = listed_in(table, frame)
+  start_is_bounded(table, finish.earlier)
+  work_is_bounded(table, listed[..finish.at + 1], finish.took)
+  if table.tasks[id].kind is :critical(period) {
+    period_ends(table, frame, period)
+    prove work(table, listed[..finish.at + 1], finish.took, false)
+      <= work(table, listed, finish.took, false)
+  }
+}
+
+proof fn start_is_bounded(table: Table, run: [List<Micros>]) {
+  spec state = state_after(table, run)
+
+  require every frame, took in run { keeps_budgets(table, frame, took) }
+  decreases run.size
+
+  claim is_no_worse(
+    Bound { by: state.lateness, cause: state.cause % table.frames.size },
+    latest_start(table, run.size),
+  )
+
+  if run.last() is some(took) {
+    start_is_bounded(table, run[..run.size - 1])
+    work_is_bounded(table, listed_in(table, run.size - 1), took)
+  }
+}
+
+proof fn work_is_bounded(table: Table, tasks: [TaskId], took: [Micros]) {
+  require every id in tasks {
+    id < table.tasks.size and (took.get(id) else 0) <= table.tasks[id].budget
+  }
+
+  claim work(table, tasks, took, false) <= full_budget(table, tasks)
+  claim work(table, tasks, took, true) <= critical_budget(table, tasks)
+}
+
+// A period's end, as the rules give it and as measured from when the frame is due.
+proof fn period_ends(table: Table, frame: Int, period: Int) {
+  spec left = period - frame % table.frames.size % period
+
+  require frame >= 0, period > 0, table.frames.size % period == 0
+
+  claim (frame / period + 1) * period * table.minor == frame * table.minor + left * table.minor
+  claim left * table.minor >= table.minor
+
+  size = table.frames.size
+  prove frame % size == (frame / period - frame / size * (size / period)) * period + frame % period
+  prove frame % size % period == frame % period
+  prove (frame / period + 1) * period == frame + left
+}
+
+// No frame can start later than the one in its place in the second major frame.
+proof fn second_lap_is_worst(table: Table, frame: Int) {
+  spec size = table.frames.size
+
+  require is_sound(table), frame >= 0
+  decreases frame
+
+  claim is_no_worse(latest_start(table, frame), latest_start(table, size + frame % size))
+
+  if frame > 0 {
+    second_lap_is_worst(table, frame - 1)
+    twin = size + (frame - 1) % size
+    prove twin % size == (frame - 1) % size
+    prove is_no_worse(latest_start(table, frame), latest_start(table, twin + 1))
+    prove frame % size == if twin + 1 == 2 * size { 0 } else { twin + 1 - size }
+    carried_delay_never_grows(table, size)
+  }
+}
+
+// A delay in the second major frame either began there, or is what's left of the one carried in.
+proof fn carried_delay_never_grows(table: Table, position: Int) {
+  spec size = table.frames.size
+
+  require is_sound(table), 0 <= position <= size
+  decreases position
+
+  claim is_no_worse(latest_start(table, size + position), latest_start(table, position))
+    or is_no_worse(latest_start(table, size + position), latest_start(table, size))
+
+  if position > 0 {
+    carried_delay_never_grows(table, position - 1)
+    prove (size + position - 1) % size == position - 1 and (position - 1) % size == position - 1
+    prove critical_budget(table, listed_in(table, position - 1)) <= table.minor
+  }
+}
