@@ -2,7 +2,7 @@
 //
 // The worst begins with a frame that starts on time and uses its full budgets. The frames after it
 // shed their optional tasks, and each wins back the time that its critical budgets leave spare.
-part bounds
+part bounds, witnesses
 
 import ./micros { Micros, Total }
 import ./rules { Finish, Start, keeps_budgets, listed_in, past_period, state_after, work }
@@ -21,12 +21,23 @@ pub spec fn is_never_worse(table: Table, id: Int, worst: Lateness) -> Bool {
   }
 }
 
+pub spec fn can_happen(table: Table, id: Int, worst: Lateness) -> Bool {
+  any finish: Finish {
+    finish.is_within_budgets(table, id)
+      and finish.late_by(table) == worst.by
+      and finish.cause(table) == worst.cause
+  }
+}
+
 // Returns the most by which each task can finish past its period, by its id.
 pub fn worst_lateness(schedule: Schedule) -> List<Lateness> {
   claim result.size == schedule.table.tasks.size
 
   // No run within the budgets makes a task any later, or just as late from a lower frame.
   claim every id, worst in result { is_never_worse(schedule.table, id, worst) }
+
+  // There's no false alarm: some run within the budgets makes it just that late, from that frame.
+  claim every id, worst in result { worst.by == 0 or can_happen(schedule.table, id, worst) }
 
   table = schedule.table
   var worst = List.filled(table.tasks.size, Lateness {})
@@ -36,6 +47,7 @@ pub fn worst_lateness(schedule: Schedule) -> List<Lateness> {
   // frame never falls further behind.
   for number in 0..2 * table.frames.size {
     invariant worst.size == table.tasks.size
+    invariant every task, each in worst { each.by == 0 or can_happen(table, task, each) }
     invariant as_bound(delay) == latest_start(table, number)
     invariant every earlier in 0..number {
       covers(table, worst, earlier, listed_in(table, earlier).size)
@@ -45,6 +57,7 @@ pub fn worst_lateness(schedule: Schedule) -> List<Lateness> {
     var full: i128 = 0, critical: i128 = 0
     for at, id in table.frames[position] {
       invariant worst.size == table.tasks.size
+      invariant every task, each in worst { each.by == 0 or can_happen(table, task, each) }
       invariant full == full_budget(table, table.frames[position][..at])
       invariant critical == critical_budget(table, table.frames[position][..at])
       invariant every earlier in 0..number {
@@ -59,6 +72,10 @@ pub fn worst_lateness(schedule: Schedule) -> List<Lateness> {
       period_end = i128(period - position % period) * table.minor
       found = past_deadline(position, delay, full, critical, period_end)
       prove as_bound(found) == latest_finish(table, number, at)
+      prove found.by == 0 or can_happen(table, id, found) by {
+        bound_is_reached(table, number, at, found)
+      }
+
       worst[id] = worse(worst[id], found)
     }
 

@@ -2,11 +2,11 @@
 import cli
 import io
 import system
-import ./lateness { worst_lateness }
+import ./lateness { can_happen, is_never_worse, worst_lateness }
 import ./lines { Mistake }
 import ./micros
 import ./overview
-import ./rules { is_never_late }
+import ./rules { is_always_in_time, is_never_late }
 import ./run { Run }
 import ./schedule { Positive, Schedule }
 import ./schedule_file
@@ -79,6 +79,28 @@ fn check(checked: Schedule, print: fn([u8]) fails Failure) -> u8 {
   // It says "ok" only if no run within the budgets has a late task.
   claim before overview.ok_line(_) { is_never_late(checked.table) }
 
+  // The table passes if no such run has one, and otherwise fails.
+  claim if succeeds {
+    result == if is_never_late(checked.table) { 0 } else { 1 }
+  }
+
+  // Each "not ok" line is given a task's name, and the worst that can really happen to that task.
+  claim before overview.not_ok_line(name, lateness) {
+    any id, task in checked.table.tasks {
+      task.name == name
+        and lateness.by > 0
+        and is_never_worse(checked.table, id, lateness)
+        and can_happen(checked.table, id, lateness)
+    }
+  }
+
+  // No task that can be late is left out.
+  claim if succeeds {
+    every id, task in checked.table.tasks {
+      is_always_in_time(checked.table, id) or is_named(task.name)
+    }
+  }
+
   print(overview.frames(checked.table))
   worst = worst_lateness(checked)
   if worst.all(lateness => lateness.by == 0) {
@@ -87,12 +109,20 @@ fn check(checked: Schedule, print: fn([u8]) fails Failure) -> u8 {
   }
 
   for id, lateness in worst {
+    invariant every done in 0..id {
+      worst[done].by == 0 or is_named(checked.table.tasks[done].name)
+    }
+
     if lateness.by > 0 {
       print(overview.not_ok_line(checked.table.tasks[id].name, lateness))
     }
   }
 
   1
+}
+
+spec fn is_named(task: Str) -> Bool {
+  any overview.not_ok_line(name, _) returned _ { name == task }
 }
 
 // Each line is run as it's read, so a trace can be of any length.

@@ -161,11 +161,13 @@ pub spec fn Finish.cause(self, table: Table) -> Int {
   next_state(table, state_after(table, @earlier), @took).cause % table.frames.size
 }
 
-// No critical task is ever late in a run of any length, so long as no task exceeds its budget.
-pub spec fn is_never_late(table: Table) -> Bool {
-  every id in 0..table.tasks.size {
-    every finish: Finish {
-      if finish.is_within_budgets(table, id) { finish.late_by(table) == 0 }
-    }
+// The task is never late in a run of any length, so long as no task exceeds its budget.
+pub spec fn is_always_in_time(table: Table, id: Int) -> Bool {
+  every finish: Finish {
+    if finish.is_within_budgets(table, id) { finish.late_by(table) == 0 }
   }
+}
+
+pub spec fn is_never_late(table: Table) -> Bool {
+  every id in 0..table.tasks.size { is_always_in_time(table, id) }
 }

@@ -1,0 +1,101 @@
+// The runs that reach the bounds, which show that no alarm is false.
+part of lateness
+
+spec fn budgets(table: Table) -> List<Micros> { table.tasks.map(task => task.budget) }
+
+// A run in which no task takes any time.
+spec fn idle_run(table: Table, frames: Int) -> [List<Micros>] {
+  claim result.size == max(frames, 0)
+  claim every frame, took in result { keeps_budgets(table, frame, took) }
+
+  if frames <= 0 { return [] }
+  idle_run(table, frames - 1) + [table.tasks.map(_ => Micros(0))]
+}
+
+// A run that leaves the next frame as late as it can be. It's idle until the frame that's to blame,
+// and from there on each task takes its budget.
+spec fn slowest_run(table: Table, frames: Int) -> [List<Micros>] {
+  claim result.size == max(frames, 0)
+  claim every frame, took in result { keeps_budgets(table, frame, took) }
+
+  if frames <= 0 { return [] }
+  last = frames - 1
+  is_fresh =
+    begins_in(table, last, latest_start(table, frames), listed_in(table, last), table.minor)
+  (if is_fresh { idle_run(table, last) } else { slowest_run(table, last) }) + [budgets(table)]
+}
+
+// Whether a bound comes of this frame's starting on time, and not of a delay that it was left.
+spec fn begins_in(table: Table, frame: Int, bound: Bound, tasks: [TaskId], deadline: Int) -> Bool {
+  bound.by == 0
+    or (bound.by == full_budget(table, tasks) - deadline
+      and bound.cause == frame % table.frames.size)
+}
+
+proof fn bound_is_reached(table: Table, frame: Int, at: Int, found: Lateness) {
+  spec listed = listed_in(table, frame)
+
+  require is_sound(table), frame >= 0, 0 <= at < listed.size
+  require as_bound(found) == latest_finish(table, frame, at)
+
+  claim found.by == 0 or can_happen(table, listed[at], found)
+
+  if found.by > 0 and table.tasks[listed[at]].kind is :critical(period) {
+    tasks = listed[..at + 1]
+    period_end = (period - frame % table.frames.size % period) * table.minor
+    is_fresh = begins_in(table, frame, as_bound(found), tasks, period_end)
+    earlier = if is_fresh { idle_run(table, frame) } else { slowest_run(table, frame) }
+    finish = Finish { earlier, took: budgets(table), at }
+
+    idle_run_is_on_time(table, frame)
+    slowest_run_is_latest(table, frame)
+    period_ends(table, frame, period)
+    work_at_budgets(table, tasks)
+    work_at_budgets(table, listed)
+    prove full_budget(table, tasks) <= full_budget(table, listed)
+    prove critical_budget(table, tasks) <= critical_budget(table, listed) <= table.minor
+    prove finish.is_within_budgets(table, listed[at])
+    prove finish.late_by(table) == found.by
+    prove finish.cause(table) == found.cause
+  }
+}
+
+proof fn idle_run_is_on_time(table: Table, frames: Int) {
+  decreases frames
+  claim state_after(table, idle_run(table, frames)).lateness == 0
+
+  if frames > 0 {
+    idle_run_is_on_time(table, frames - 1)
+    prove idle_run(table, frames)[..frames - 1] == idle_run(table, frames - 1)
+    prove work(table, listed_in(table, frames - 1), idle_run(table, frames)[frames - 1], false) == 0
+  }
+}
+
+proof fn slowest_run_is_latest(table: Table, frames: Int) {
+  spec state = state_after(table, slowest_run(table, frames))
+  spec latest = latest_start(table, frames)
+
+  require is_sound(table)
+  decreases frames
+
+  claim state.lateness == latest.by or latest.by == 0
+  claim if latest.by > 0 { state.cause % table.frames.size == latest.cause }
+
+  if frames > 0 {
+    last = frames - 1
+    listed = listed_in(table, last)
+    slowest_run_is_latest(table, last)
+    idle_run_is_on_time(table, last)
+    work_at_budgets(table, listed)
+    prove critical_budget(table, listed) <= table.minor
+    is_fresh = begins_in(table, last, latest, listed, table.minor)
+    earlier = if is_fresh { idle_run(table, last) } else { slowest_run(table, last) }
+    prove slowest_run(table, frames)[..last] == earlier
+    prove slowest_run(table, frames)[last] == budgets(table)
+  }
+}
+
+proof fn work_at_budgets(table: Table, tasks: [TaskId]) {
+  claim work(table, tasks, budgets(table), false) == full_budget(table, tasks)
+  claim work(table, tasks, budgets(table), true) == critical_budget(table, tasks)
+}
