@@ -120,10 +120,7 @@ proof fn start_is_bounded(table: Table, run: [List<Micros>]) {
     latest_start(table, run.size),
   )
 
-  if run.last() is some(took) {
-    start_is_bounded(table, run[..run.size - 1])
-    work_is_bounded(table, listed_in(table, run.size - 1), took)
-  }
+  if run.last() is some(took) { start_is_bounded(table, run[..run.size - 1]) }
 }
 
 proof fn work_is_bounded(table: Table, tasks: [TaskId], took: [Micros]) {
@@ -144,10 +141,7 @@ proof fn period_ends(table: Table, frame: Int, period: Int) {
   claim (frame / period + 1) * period * table.minor == frame * table.minor + left * table.minor
   claim left * table.minor >= table.minor
 
-  size = table.frames.size
-  prove frame % size == (frame / period - frame / size * (size / period)) * period + frame % period
-  prove frame % size % period == frame % period
-  prove (frame / period + 1) * period == frame + left
+  prove frame % table.frames.size % period == frame % period
 }
 
 // No frame can start later than the one in its place in the second major frame.
@@ -161,10 +155,6 @@ proof fn second_lap_is_worst(table: Table, frame: Int) {
 
   if frame > 0 {
     second_lap_is_worst(table, frame - 1)
-    twin = size + (frame - 1) % size
-    prove twin % size == (frame - 1) % size
-    prove is_no_worse(latest_start(table, frame), latest_start(table, twin + 1))
-    prove frame % size == if twin + 1 == 2 * size { 0 } else { twin + 1 - size }
     carried_delay_never_grows(table, size)
   }
 }
@@ -181,7 +171,8 @@ proof fn carried_delay_never_grows(table: Table, position: Int) {
 
   if position > 0 {
     carried_delay_never_grows(table, position - 1)
-    prove (size + position - 1) % size == position - 1 and (position - 1) % size == position - 1
+
+    // A late frame runs only its critical tasks, which fit, so it adds nothing to the delay.
     prove critical_budget(table, listed_in(table, position - 1)) <= table.minor
   }
 }

@@ -109,10 +109,6 @@ fn check(checked: Schedule, print: fn([u8]) fails Failure) -> u8 {
   }
 
   for id, lateness in worst {
-    invariant every done in 0..id {
-      worst[done].by == 0 or is_named(checked.table.tasks[done].name)
-    }
-
     if lateness.by > 0 {
       print(overview.not_ok_line(checked.table.tasks[id].name, lateness))
     }

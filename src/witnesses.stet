@@ -52,11 +52,11 @@ proof fn bound_is_reached(table: Table, frame: Int, at: Int, found: Lateness) {
     period_ends(table, frame, period)
     work_at_budgets(table, tasks)
     work_at_budgets(table, listed)
-    prove full_budget(table, tasks) <= full_budget(table, listed)
     prove critical_budget(table, tasks) <= critical_budget(table, listed) <= table.minor
+
+    // This is the finish that `can_happen` asks for.
     prove finish.is_within_budgets(table, listed[at])
-    prove finish.late_by(table) == found.by
-    prove finish.cause(table) == found.cause
+    prove finish.late_by(table) == found.by and finish.cause(table) == found.cause
   }
 }
 
@@ -64,11 +64,7 @@ proof fn idle_run_is_on_time(table: Table, frames: Int) {
   decreases frames
   claim state_after(table, idle_run(table, frames)).lateness == 0
 
-  if frames > 0 {
-    idle_run_is_on_time(table, frames - 1)
-    prove idle_run(table, frames)[..frames - 1] == idle_run(table, frames - 1)
-    prove work(table, listed_in(table, frames - 1), idle_run(table, frames)[frames - 1], false) == 0
-  }
+  if frames > 0 { idle_run_is_on_time(table, frames - 1) }
 }
 
 proof fn slowest_run_is_latest(table: Table, frames: Int) {
@@ -87,11 +83,6 @@ proof fn slowest_run_is_latest(table: Table, frames: Int) {
     slowest_run_is_latest(table, last)
     idle_run_is_on_time(table, last)
     work_at_budgets(table, listed)
-    prove critical_budget(table, listed) <= table.minor
-    is_fresh = begins_in(table, last, latest, listed, table.minor)
-    earlier = if is_fresh { idle_run(table, last) } else { slowest_run(table, last) }
-    prove slowest_run(table, frames)[..last] == earlier
-    prove slowest_run(table, frames)[last] == budgets(table)
   }
 }
 
