@@ -41,7 +41,7 @@ pub type Dispatcher {
 
   // No critical task has ever been shed.
   claim every id, tally in @tallies {
-    if tally.shed > 0 { @schedule.table.tasks[id].kind is :optional }
+    if tally.shed > 0 { @schedule.table.tasks[id].kind is :optional(_) }
   }
 
   // Nothing is shed until something has overrun.
@@ -116,7 +116,7 @@ pub fn Dispatcher.dispatch(edit self, timings: Timings, edit outcomes: [Outcome]
   // Each listed task runs, in order, unless it's optional and the previous frame overran.
   claim every at, id in listed {
     outcomes[at].task == id
-      and (outcomes[at].fate is :shed) == (was_late and table.tasks[id].kind is :optional)
+      and (outcomes[at].fate is :shed) == (was_late and table.tasks[id].kind is :optional(_))
   }
 
   // An overrun is always detected, and measured exactly.
@@ -211,7 +211,7 @@ pub fn Dispatcher.dispatch(edit self, timings: Timings, edit outcomes: [Outcome]
       tally.late == (old @tallies)[task].late + times_late(table, start, task, at)
     }
 
-    if started_late > 0 and @schedule.table.tasks[id].kind is :optional {
+    if started_late > 0 and @schedule.table.tasks[id].kind is :optional(_) {
       @tallies[id].shed += 1
       outcomes[at] = Outcome { task: id, fate: :shed }
     } else {
@@ -251,7 +251,7 @@ pub spec fn keeps_critical_budgets(table: Table, tasks: [TaskId], took: [Micros]
   }
 }
 
-// How long after the end of its period a task finished, or 0 if it was in time or has no period.
+// How long after the end of its period a task finished, or 0 if it was in time or optional.
 // `finish` is measured from when its frame was due to start.
 fn time_past_period(table: Table, id: TaskId, frame: Count, finish: Total) -> Total {
   if finish <= table.minor { return 0 }

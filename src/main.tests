@@ -171,6 +171,46 @@ test "a run is refused or warned just as check is" with scenarios {
   })
 }
 
+test "an optional task has to keep a period that it's given" with scenarios {
+  command = each("check s", "replay s -", "simulate s --frames 1")
+  (period, fault) = each(
+    ("20ms", "log has to be listed once in minor frames 2-3, but is listed 0 times"),
+    ("40ms", ""),
+    ("30ms", "the period of log doesn't divide the major frame"),
+  )
+
+  with_tool(() => {
+    tasks = "task sense critical 2ms every 10ms\ntask log optional 4ms every {period}"
+    frames = "frame sense log\nframe sense\nframe sense\nframe sense"
+    write_file("s", "minor 10ms\nmajor 40ms\n{tasks}\n{frames}\n")
+    result = run_command(command, input: "0")
+    if fault.is_empty() {
+      expect result.exit_code == 0 and result.stderr == ""
+    } else {
+      expect result == CommandResult { exit_code: 1, stderr: "cyclic: s: {fault}\n" }
+    }
+  })
+}
+
+test "an optional task that has a period is still shed, and is never late" with scenarios {
+  stdout = """
+    frame 0 at 0us: ran sense 2ms, log 11ms; overran by 3ms
+    frame 1 at 10ms: started 3ms late; ran sense 2ms; shed log because frame 0 overran; recovered
+    frame 2 at 20ms: ran sense 2ms, log 4ms
+
+    3 frames, 1 overrun, the worst by 3ms, recovered
+    task   kind      ran  shed  late
+    sense  critical    3     0     0
+    log    optional    2     1     0
+
+    """
+  with_tool(() => {
+    tasks = "task sense critical 2ms every 10ms\ntask log optional 4ms every 10ms"
+    write_file("s", "minor 10ms\nmajor 20ms\n{tasks}\nframe sense log\nframe sense log\n")
+    expect run_command("replay s -", input: "0 log=11ms\n2\n") == CommandResult { stdout }
+  })
+}
+
 test "a mistake in a schedule file is placed, and its control characters are escaped"
     with scenarios {
   with_tool(() => {

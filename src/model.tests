@@ -5,6 +5,7 @@ import sim
 pub data ModelTask {
   name: Text,
   budget: Int,
+  is_critical: Bool,
   period: Int?,
   ran: Int = 0,
   shed: Int = 0,
@@ -26,9 +27,10 @@ pub fn any_case(length: Int) -> Case {
   size = sim.one_of([1, 2, 3, 4, 6])
   var tasks = List<ModelTask>(), frames = List.filled(size, List<Int>())
   for id in 0..Sim.below(7) {
-    period = if id < 3 and Sim.below(2) == 0 { size.gcd(1 + Sim.below(6)) } else { none }
-    budget = any_time(minor, if period is none { 8 } else { 4 })
-    tasks.push(ModelTask { name: "t{id}", budget, period })
+    is_critical = id < 3 and Sim.below(2) == 0
+    period = if is_critical or Sim.below(3) == 0 { size.gcd(1 + Sim.below(6)) } else { none }
+    budget = any_time(minor, if is_critical { 4 } else { 8 })
+    tasks.push(ModelTask { name: "t{id}", budget, is_critical, period })
     for first in 0..size by (period else 1) {
       if period is none and Sim.below(3) == 0 { continue }
       edit frame = frames[first + Sim.below(period else 1)]
@@ -53,7 +55,7 @@ pub fn any_case(length: Int) -> Case {
 pub fn any_overbooked_case() -> Case {
   var case = any_case(0)
   for edit task in case.tasks {
-    if task.period is none { task.budget = any_time(case.minor, sim.one_of([12, 24, 71])) }
+    if not task.is_critical { task.budget = any_time(case.minor, sim.one_of([12, 24, 71])) }
   }
 
   case
@@ -93,10 +95,11 @@ pub fn shown(micros: i128) -> Text {
 pub fn Case.schedule_text(self) -> Text {
   var file = "minor {shown(@minor)}\nmajor {@minor * @frames.size}us\n"
   for task in @tasks {
+    kind = if task.is_critical { "critical" } else { "optional" }
     file.add(match task.period {
       some(period) =>
-        "task {task.name} critical {shown(task.budget)} every {shown(period * @minor)}\n"
-      none => "task {task.name} optional {task.budget}us\n"
+        "task {task.name} {kind} {shown(task.budget)} every {shown(period * @minor)}\n"
+      none => "task {task.name} {kind} {task.budget}us\n"
     })
   }
 
@@ -139,7 +142,7 @@ pub fn Case.model_report(self, is_fast: Bool) -> Text {
     var ran = List<Text>(), shed = List<Text>()
     for id in @frames[frame % @frames.size] {
       edit task = tasks[id]
-      if delay > 0 and task.period is none {
+      if delay > 0 and not task.is_critical {
         task.shed += 1
         shed.push(task.name)
         continue
@@ -148,7 +151,7 @@ pub fn Case.model_report(self, is_fast: Bool) -> Text {
       took = @recorded.get((frame, id)) else task.budget
       now += took
       task.ran += 1
-      past = if task.period is some(period) {
+      past = if task.is_critical and task.period is some(period) {
         now - (frame + 1).round_up(period) * minor
       } else {
         0
@@ -195,7 +198,7 @@ pub fn Case.model_report(self, is_fast: Bool) -> Text {
 
   lines.extend(["", "{@length.with_noun("frame", "frames")}, {verdict}", "task kind ran shed late"])
   for task in tasks {
-    kind = if task.period is none { "optional" } else { "critical" }
+    kind = if task.is_critical { "critical" } else { "optional" }
     lines.push("{task.name} {kind} {task.ran} {task.shed} {task.late}")
   }
 
@@ -214,9 +217,10 @@ pub fn Case.worst_in_run(self, frames: Int, took: fn(Int, Int) -> Int) -> List<W
     is_late = now > frame * minor
     if not is_late { cause = frame % @frames.size }
     for id in @frames[frame % @frames.size] {
-      if is_late and @tasks[id].period is none { continue }
+      if is_late and not @tasks[id].is_critical { continue }
       now += took(frame, id)
-      period = @tasks[id].period else continue
+      if not @tasks[id].is_critical { continue }
+      period = @tasks[id].period else panic("a critical task has a period")
       past = now - (frame + 1).round_up(period) * minor
       if (past, -cause) > (worst[id].by, -worst[id].cause) { worst[id] = Worst { by: past, cause } }
     }

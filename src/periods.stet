@@ -3,7 +3,7 @@ import ./rules { times_listed }
 import ./schedule { Table, TaskId, is_sound, keeps_period, listings }
 
 // Whether `count` is one for each period that's over by `frame`, and at most one for a period that
-// has only begun. Any count will do for a task that has no period.
+// has only begun. Any count will do for an optional task.
 pub spec fn is_once_per_period(table: Table, id: TaskId, frame: Int, count: Int) -> Bool {
   some(:critical(period)) = table.tasks.get(id)?.kind else return true
   frame / period <= count <= frame / period + Int(frame % period > 0)

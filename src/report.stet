@@ -87,7 +87,7 @@ pub fn summary(state: Dispatcher) -> Text {
   var rows: List<List<Text>> = [["task", "kind", "ran", "shed", "late"]]
   for id, task in table.tasks {
     tally = state.tallies[id]
-    kind = if task.kind is :optional { "optional" } else { "critical" }
+    kind = if task.kind is :optional(_) { "optional" } else { "critical" }
     rows.push([task.name, kind, "{ran[id]}", "{tally.shed}", "{tally.late}"])
   }
 

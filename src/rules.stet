@@ -19,7 +19,7 @@ pub spec fn times_listed(table: Table, id: TaskId, frames: Int) -> Int {
 }
 
 pub spec fn is_shed(table: Table, id: Int, is_late: Bool) -> Bool {
-  is_late and table.tasks.get(id)?.kind == :optional
+  is_late and table.tasks.get(id)?.kind is some(:optional(_))
 }
 
 // The time that a frame's tasks take, or just its critical ones if it started late.
@@ -28,7 +28,7 @@ pub spec fn work(table: Table, tasks: [TaskId], took: [Micros], is_late: Bool) -
 }
 
 // How long after the end of its period the frame's task at position `at` finishes, by the clock.
-// That's 0 if it's in time or has no period.
+// That's 0 if it's in time or optional.
 pub spec fn past_period(table: Table, start: Start, at: Int) -> Int {
   listed = listed_in(table, start.frame)
   id = listed.get(at) else return 0

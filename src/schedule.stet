@@ -4,8 +4,15 @@ import ./micros { Micros, Total }
 pub type Count = Int where it >= 0
 pub type Positive = Int where it > 0
 
-// A critical task's period is a number of minor frames.
-pub type Kind = critical(period: Positive) | optional
+// A period is a number of minor frames.
+pub type Kind = critical(period: Positive) | optional(period: Positive?)
+
+pub fn Kind.period(self) -> Positive? {
+  match self {
+    :critical(period) => period
+    :optional(period) => period
+  }
+}
 
 pub data Task { name: Text, budget: Micros, kind: Kind }
 
@@ -65,9 +72,10 @@ spec fn is_next_overbooked(table: Table, from: Int, next: Int) -> Bool {
     and every position in from..next { not is_overbooked(table, position) }
 }
 
-// Whether a task, if it's critical, is listed exactly once in each of its periods.
+// Whether a task, if it has a period, is listed exactly once in each of its periods.
 pub spec fn keeps_period(table: Table, id: Int) -> Bool {
-  some(Task { kind: :critical(period), .. }) = table.tasks.get(id) else return true
+  (some(:critical(period)) | some(:optional(some(period)))) =
+    table.tasks.get(id)?.kind else return true
   table.frames.size % period == 0 and every first in 0..table.frames.size - period + 1 {
     if first % period == 0 { listings(table.frames[first..first + period], id) == 1 }
   }
@@ -142,12 +150,12 @@ fn overloaded_frames(table: Table) -> List<Fault> {
   faults
 }
 
-// Finds the first period in which a critical task isn't listed exactly once.
+// Finds the first period in which a task isn't listed exactly once.
 fn period_fault(table: Table, id: TaskId) -> Fault? {
   require id < table.tasks.size
   claim (result is none) == keeps_period(table, id)
 
-  :critical(period) = table.tasks[id].kind else return none
+  period = try table.tasks[id].kind.period()
   if table.frames.size % period != 0 { return :uneven_period(id) }
   for first in 0..table.frames.size - period + 1 {
     if first % period != 0 { continue }

@@ -4,7 +4,7 @@ const log = 1
 fn table_of(period: Positive, frames: List<List<TaskId>>, budget: Micros = 6000) -> Table {
   tasks: List<Task> = [
     Task { name: "pid", budget, kind: :critical(period) },
-    Task { name: "log", budget: 9000, kind: :optional },
+    Task { name: "log", budget: 9000, kind: :optional(none) },
   ]
 
   Table { minor: 10_000, tasks, frames }

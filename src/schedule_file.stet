@@ -86,11 +86,14 @@ fn read_length(statements: [Statement], keyword: Keyword) -> Positive {
 
 fn read_task(statement: Statement, minor: Positive) -> Task {
   (name, budget, kind) = match statement.words {
-    [name, "optional", budget] => (name, budget, Kind.optional)
+    [name, "optional", budget] => (name, budget, Kind.optional(none))
+    [name, "optional", budget, "every", period] =>
+      (name, budget, Kind.optional(read_period(statement, period, minor)))
     [name, "critical", budget, "every", period] =>
       (name, budget, Kind.critical(read_period(statement, period, minor)))
     else => fail statement.mistake(
-      "expected 'task NAME critical BUDGET every PERIOD' or 'task NAME optional BUDGET'"
+      "expected 'task NAME critical BUDGET every PERIOD' or 'task NAME optional BUDGET', "
+        + "which may have a period too"
     )
   }
 

@@ -8,7 +8,7 @@ test "lines come in any order, with comments, blanks and either line ending" {
     + "task log optional 0.5ms\nmajor 20ms\nminor 10ms"
   tasks: List<Task> = [
     Task { name: "pid", budget: 4000, kind: :critical(2) },
-    Task { name: "log", budget: 500, kind: :optional },
+    Task { name: "log", budget: 500, kind: :optional(none) },
   ]
 
   expect parse(text) == Table { minor: 10_000, tasks, frames: [[1, 0], []] }
@@ -21,15 +21,16 @@ test "only a comment may be in another encoding" {
 
 test "an editor's byte-order mark is ignored" { expect parse("\u{feff}{valid}") == parse(valid) }
 
-table BadLine   | text: Str                        | message: Str {
-  keyword       | "slot a"                         | "expected minor, major, task or frame, but got 'slot'"
-  second_minor  | "minor 10ms"                     | "minor is given twice"
-  second_task   | "task a optional 2ms"            | "there's already a task named a"
-  name          | "task a=b optional 2ms"          | "a task's name can only have ASCII letters, digits, _ and -"
-  zero_period   | "task b critical 1ms every 0ms"  | "a period has to be one or more whole minor frames"
-  uneven_period | "task b critical 1ms every 15ms" | "a period has to be one or more whole minor frames"
-  unknown_task  | "frame b"                        | "there's no task named 'b'"
-  repeated_task | "frame a a"                      | "a is listed twice in this frame"
+table BadLine     | text: Str                        | message: Str {
+  keyword         | "slot a"                         | "expected minor, major, task or frame, but got 'slot'"
+  second_minor    | "minor 10ms"                     | "minor is given twice"
+  second_task     | "task a optional 2ms"            | "there's already a task named a"
+  name            | "task a=b optional 2ms"          | "a task's name can only have ASCII letters, digits, _ and -"
+  zero_period     | "task b critical 1ms every 0ms"  | "a period has to be one or more whole minor frames"
+  uneven_period   | "task b critical 1ms every 15ms" | "a period has to be one or more whole minor frames"
+  optional_period | "task b optional 1ms every 15ms" | "a period has to be one or more whole minor frames"
+  unknown_task    | "frame b"                        | "there's no task named 'b'"
+  repeated_task   | "frame a a"                      | "a is listed twice in this frame"
 }
 
 const valid = "minor 10ms\nmajor 10ms\ntask a optional 1ms\nframe a\n"
@@ -39,9 +40,13 @@ test "a mistake names its line" {
   expect mistake_in(valid + bad.text) == Mistake { line: 5, message: bad.message }
 }
 
-test "a task needs a flag and a budget, and a period just if it's critical" {
-  line = each("b 1ms", "b critical 1ms", "b optional 1ms every 10ms", "b optional 1")
+test "a task needs a flag and a budget, and a period if it's critical" {
+  line = each("b 1ms", "b critical 1ms", "b optional 1ms every", "b optional 1")
   expect parse("{valid}task {line}") fails Mistake { line: 5, .. }
+}
+
+test "an optional task may have a period" {
+  expect parse("{valid}task b optional 1ms every 30ms").tasks[1].kind == :optional(3)
 }
 
 test "the frames have to make up the major frame" {
