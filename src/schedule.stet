@@ -24,6 +24,17 @@ pub type TaskId = Size
 pub data Table { minor: Positive, tasks: List<Task>, frames: List<List<TaskId>> }
   where frames.size > 0, frames.all(frame => frame.all(id => id < tasks.size))
 
+// A table whose frames are still to be filled in. `frames` is empty if none was written, and
+// `frame_count` may then be far more than would fit in memory.
+pub data Draft {
+  minor: Positive,
+  frame_count: Positive,
+  tasks: List<Task>,
+  frames: List<List<TaskId>>,
+}
+  where frames.size == 0 or frames.size == frame_count,
+    frames.all(frame => frame.all(id => id < tasks.size))
+
 // A table that has passed the check.
 pub type Schedule {
   pub readonly table: Table,

@@ -1,4 +1,5 @@
-// Reads a schedule file. Its lines may come in any order, and the frames run as they're listed.
+// Reads a schedule file, and fills in its frames. Its lines may come in any order, and the frames
+// run as they're listed.
 //
 //   minor 10ms
 //   major 20ms
@@ -7,7 +8,7 @@
 //   frame pid log
 //   frame log
 import ./lines { Mistake }
-import ./schedule { Kind, Positive, Table, Task, TaskId }
+import ./schedule { Draft, Kind, Positive, Table, Task, TaskId }
 
 table Keyword {
   minor
@@ -23,6 +24,13 @@ const byte_order_mark = "\u{feff}"
 const name_characters = ascii_set_where(c => c is 'a'..='z' | 'A'..='Z' | '0'..='9' | '_' | '-')
 
 pub fn parse(bytes: [u8]) -> Table {
+  draft = parse_draft(bytes)
+  if draft.frames.is_empty() { fail wrong_frame_count(draft.frame_count, 0) }
+  Table { minor: draft.minor, tasks: draft.tasks, frames: draft.frames }
+}
+
+// Reads a file that has all of its frame lines, or none.
+pub fn parse_draft(bytes: [u8]) -> Draft {
   statements = read_statements(bytes.strip_prefix(byte_order_mark) else bytes)
   minor = read_length(statements, :minor)
   major = read_length(statements, :major)
@@ -48,12 +56,17 @@ pub fn parse(bytes: [u8]) -> Table {
     fail Mistake { line: none, message: "the major frame isn't a whole number of minor frames" }
   }
 
-  if frames.size != major / minor {
-    needed = (major / minor).with_noun("frame line", "frame lines")
-    fail Mistake { line: none, message: "the major frame needs {needed}, but has {frames.size}" }
+  frame_count = major / minor
+  if not frames.is_empty() and frames.size != frame_count {
+    fail wrong_frame_count(frame_count, frames.size)
   }
 
-  Table { minor, tasks, frames }
+  Draft { minor, frame_count, tasks, frames }
+}
+
+fn wrong_frame_count(needed: Int, found: Int) -> Mistake {
+  frame_lines = needed.with_noun("frame line", "frame lines")
+  Mistake { line: none, message: "the major frame needs {frame_lines}, but has {found}" }
 }
 
 fn read_statements(bytes: [u8]) -> List<Statement> {
@@ -129,3 +142,46 @@ fn read_frame(statement: Statement, ids: Map<Text, TaskId>) -> List<TaskId> {
 }
 
 fn Statement.mistake(self, message: Str) -> Mistake { Mistake { line: @line, message } }
+
+// Returns a draft's file with the frames of `table`, which has only added to the draft's. A line
+// stays as it was written unless it gains a task.
+pub fn fill_in(bytes: [u8], table: Table) -> List<u8> {
+  body = bytes.strip_prefix(byte_order_mark) else bytes
+  var out = copy bytes[..bytes.size - body.size], written = 0
+  for text in (body.strip_suffix("\n") else body).split('\n') {
+    line = without_ending(text)
+    content = line.cut('#').0
+    words = content.words().list()
+    is_frame = words.first() == "frame".bytes
+    if is_frame and words.size - 1 < table.frames[written].size {
+      write_frame(edit out, table, written)
+      if content.size < line.size { out.extend(concat([" ", line[content.size..]])) }
+    } else {
+      out.extend(line)
+    }
+
+    out.push('\n')
+    written += Int(is_frame)
+  }
+
+  for position in written..table.frames.size {
+    write_frame(edit out, table, position)
+    out.push('\n')
+  }
+
+  out
+}
+
+// Every CR has to go, or one that's left would make a CR LF for the next `fill_in` to change.
+fn without_ending(line: [u8]) -> [u8] {
+  last = line.find_last_where(byte => byte != '\r') else return line[..0]
+  line[..=last]
+}
+
+fn write_frame(edit out: List<u8>, table: Table, position: Int) {
+  out.extend("frame")
+  for id in table.frames[position] {
+    out.push(' ')
+    out.extend(table.tasks[id].name)
+  }
+}

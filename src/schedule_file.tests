@@ -60,3 +60,41 @@ test "the frames have to make up the major frame" {
     == "the major frame needs 3 frame lines, but has 1"
   expect mistake_in(valid + "frame")?.message == "the major frame needs 1 frame line, but has 2"
 }
+
+test "only a draft may leave out its frame lines, and then it leaves out all of them" {
+  text = "minor 1us\nmajor {Int.max_value()}us\n"
+  expect parse_draft(text)
+    == Draft { minor: 1, frame_count: Int.max_value(), tasks: [], frames: [] }
+  expect parse_draft("minor 1s\nmajor 3s\nframe") fails Mistake {
+    message: "the major frame needs 3 frame lines, but has 1",
+    ..,
+  }
+
+  expect mistake_in("minor 1s\nmajor 3s")?.message
+    == "the major frame needs 3 frame lines, but has 0"
+}
+
+const two_tasks = "minor 1s\nmajor 2s\ntask a optional 1ms\ntask frame optional 1ms"
+
+fn filled(bytes: [u8], frames: List<List<TaskId>>) -> List<u8> {
+  draft = parse_draft(bytes)
+  fill_in(bytes, Table { minor: draft.minor, tasks: draft.tasks, frames })
+}
+
+test "frame lines are added at the end, however the last line ends" {
+  ending = each("", "\n", "\r", "\r\n", "\r\r\n")
+  expect filled("{two_tasks}{ending}", [[1, 0], []]) == "{two_tasks}\nframe frame a\nframe\n".bytes
+}
+
+test "only a frame line that gains a task is rewritten" {
+  text = "\tframe  a#one # two \r\n # frame\n\n{two_tasks}\n frame\t# idle\n\n"
+  expect filled(text, [[1, 0], []])
+    == "frame frame a #one # two \n # frame\n\n{two_tasks}\n frame\t# idle\n\n".bytes
+  expect filled(text, [[0], [1]])
+    == "\tframe  a#one # two \n # frame\n\n{two_tasks}\nframe frame # idle\n\n".bytes
+}
+
+test "a byte-order mark and a comment in another encoding are kept" {
+  expect filled(concat(["\u{feff}frame  # 900", [0xb0], "\n{two_tasks}\nframe"]), [[0], [1]])
+    == concat(["\u{feff}frame a # 900", [0xb0], "\n{two_tasks}\nframe frame\n"])
+}
