@@ -1,0 +1,86 @@
+import sim
+import ./search { GaveUp }
+
+const plenty = 10_000_000
+
+// Each pair is a budget and a period.
+fn jobs_of(pairs: [(Int, Int)]) -> List<Job> {
+  List.filled_by(pairs.size, id => Job { id, budget: pairs[id].0, period: pairs[id].1 })
+}
+
+fn offsets_for(spare: [Micros], pairs: [(Int, Int)], max_steps: Int = plenty) -> List<Size> {
+  place(spare, jobs_of(pairs), max_steps).map(spot => spot.offset)
+}
+
+test "a job prefers the offset whose fullest frame is least full, and then the earliest" {
+  expect offsets_for([9, 5, 4, 5], [(1, 2)]) == [1]
+  expect offsets_for([5, 5, 5, 9], [(1, 2)]) == [0]
+  expect offsets_for([5, 5, 5, 5], [(1, 2), (1, 4), (1, 4), (1, 4)]) == [0, 1, 3, 0]
+}
+
+test "a job passes over a choice that leaves no way for the rest" {
+  expect offsets_for([12, 12], [(6, 2), (6, 2), (4, 2), (4, 2), (4, 2)]) == [0, 0, 1, 1, 1]
+}
+
+test "the job that's named is the first with no room, and not the first that had to move others" {
+  expect offsets_for([4, 4], [(2, 2), (2, 2), (3, 2), (2, 2), (5, 2)]) fails NoRoom {
+    job: Job { id: 3, .. },
+  }
+}
+
+test "only a search uses steps" {
+  expect offsets_for([4, 4], [(3, 2), (2, 2), (2, 2)], max_steps: 0) == [0, 1, 1]
+  expect offsets_for([4, 4], [(2, 2), (2, 2), (3, 2)], max_steps: 0) fails GaveUp {}
+}
+
+test "a job that's too long to fit beside those in every frame takes next to no search" {
+  pairs = [(20, 1)] + List.filled(24, (10, 10)) + [(85, 100)]
+  expect offsets_for(List.filled(100, Micros(100)), pairs, max_steps: 1000) fails NoRoom {
+    job: Job { id: 25, .. },
+  }
+}
+
+// Tries each choice in the order of preference, and returns the first offsets that place every job.
+// `furthest` is the most jobs that it ever had in place.
+fn plain_offsets(spare: [Int], jobs: [Job], done: [Int], edit furthest: Int) -> List<Int>? {
+  furthest = max(furthest, done.size)
+  job = jobs.get(done.size) else return copy done
+  var choices = List<(Int, Int, List<Int>)>()
+  for offset in 0..job.period {
+    var left = copy spare, least = Int.max_value()
+    for frame, edit time in left {
+      if frame % job.period != offset { continue }
+      time -= job.budget
+      least = min(least, time)
+    }
+
+    if least >= 0 { choices.push((-least, offset, left)) }
+  }
+
+  for (_, offset, left) in choices.sorted() {
+    if plain_offsets(left, jobs, done + [offset], edit furthest) is some(all) { return all }
+  }
+
+  none
+}
+
+test "the answer is that of a plain search through every choice" (is_even: Bool) {
+  size = sim.one_of([2, 3, 4, 6, 12])
+  spare = List.filled_by(size, _ => Micros(if is_even { 12 } else { 7 + Sim.below(6) }))
+  periods = [1, 2, 2, 3, 3, 4, 4, 6].filter(period => size % period == 0)
+  var pairs = List.filled_by(Sim.below(8), _ => (Sim.below(8), sim.one_of(periods)))
+  if Sim.below(2) == 0 { pairs.sort() }  // The longest come last, where they upset most choices.
+
+  var furthest = 0
+  match plain_offsets(spare, jobs_of(pairs), [], edit furthest) {
+    some(expected) => { expect offsets_for(spare, pairs) == expected }
+    none => {
+      _ = offsets_for(spare, pairs) catch NoRoom(no_room) {
+        expect no_room.job.id == furthest
+        return
+      }
+
+      panic("there's no way to place them")
+    }
+  }
+}

@@ -1,0 +1,85 @@
+// Finds some way to place a set of jobs, or that there's none.
+//
+// It backtracks over every offset of every job, so the order of its tries decides only how long it
+// takes. The jobs that have most often found no room go first, and it starts again now and then to
+// move them up. A few jobs that clash are then tried on their own, however many others there are.
+import ./micros { Micros }
+import ./schedule { Count }
+import ./spacing { Job }
+
+pub data GaveUp {}
+
+// It learns from each question, since the next is nearly the same. The lists go by a job's id.
+pub type Search {
+  pub offsets: List<Size>,  // Where each job is in the latest way that was found.
+  dead_ends: List<Count>,   // How often each job has found no room at all.
+  steps_left: Count,
+  backtracks_left: Count = 0,  // Until it starts again.
+}
+
+type Outcome = found | no_way | start_again
+
+pub fn Search.new(task_count: Size, max_steps: Count) -> Search {
+  Search {
+    offsets: List.filled(task_count, Size(0)),
+    dead_ends: List.filled(task_count, Count(0)),
+    steps_left: max_steps,
+  }
+}
+
+// Has the next search begin with this job.
+pub fn Search.put_first(edit self, job: Job) {
+  @spend(@dead_ends.size)
+  @dead_ends[job.id] = 1 + (@dead_ends.max() else panic("the job has a count"))
+}
+
+// If the jobs all fit, this sets their `offsets` and returns the time that they leave spare.
+pub fn Search.find_way(edit self, spare: [Micros], jobs: [Job]) -> List<Micros>? {
+  var backtracks = 0
+  loop {
+    @spend(spare.size + jobs.size)
+    @backtracks_left = backtracks
+    var left = copy spare, open = copy jobs
+    match @place_all(edit left, edit open) {
+      :found => return left
+      :no_way => return none
+      :start_again => backtracks += 50 + backtracks / 4
+    }
+  }
+}
+
+// If there's no way, `spare` and `open` end up as they were.
+fn Search.place_all(edit self, edit spare: [Micros], edit open: List<Job>) -> Outcome {
+  // This also bounds the recursion's depth, by the square root of the limit on steps.
+  @spend(10 + 2 * open.size)
+  at = open.find_max_by(job => @dead_ends[job.id]) else return :found
+  job = open.remove(at)
+  latest = @offsets[job.id]
+  var has_room = false
+  for turn in 0..job.period {
+    // The job's latest offset goes first, and then the others in order.
+    offset = if turn == 0 { latest } else if turn <= latest { turn - 1 } else { turn }
+    @spend(spare.size / job.period)
+    if not job.fits(spare, offset) { continue }
+
+    has_room = true
+    @spend(2 * spare.size / job.period)
+    job.reserve(edit spare, offset)
+    outcome = @place_all(edit spare, edit open)
+    if outcome is :found { @offsets[job.id] = offset }
+    if outcome is not :no_way { return outcome }
+    if @backtracks_left == 0 { return :start_again }
+    @backtracks_left -= 1
+    job.release(edit spare, offset)
+  }
+
+  if not has_room { @dead_ends[job.id] += 1 }
+  open.insert(at, job)
+  :no_way
+}
+
+// A step is about one look at one frame or job.
+fn Search.spend(edit self, steps: Count) {
+  if steps > @steps_left { fail GaveUp {} }
+  @steps_left -= steps
+}
