@@ -6,16 +6,18 @@ import ./lateness { can_happen, is_never_worse, worst_lateness }
 import ./lines { Mistake }
 import ./micros
 import ./overview
+import ./planner { Obstacle }
 import ./rules { is_always_in_time, is_never_late }
 import ./run { Run }
-import ./schedule { Positive, Schedule }
+import ./schedule { Positive, Rejected, Schedule, Table, Task }
 import ./schedule_file
 import ./simulation { SpikeTooLong, Spikes }
 import ./timings { Timings }
 import ./trace
 
-// Checks a cyclic executive's frame table, and runs it.
+// Plans a cyclic executive's frame table, checks it and runs it.
 type Command =
+  | plan(schedule: cli.File)  // print a schedule with its frames filled in
   | check(schedule: cli.File)  // check a table, and show how full its frames are
   | replay(schedule: cli.File, trace: cli.FileOrDash, ReplayOptions)  // run it on a recorded trace
   | simulate(schedule: cli.File, SimulateOptions)  // run it on a simulated clock
@@ -56,6 +58,7 @@ fn main() -> u8 {
 // Returns the exit code for a command that has printed its whole answer.
 fn execute(command: Command, print: fn([u8]) fails Failure) -> u8 {
   match command {
+    :plan(file) => plan(file, print)
     :check(file) => return check(load_schedule(file), print)
     :replay(file, trace_file, options) => replay(load_schedule(file), trace_file, options, print)
     :simulate(file, options) => simulate(load_schedule(file), options, print)
@@ -65,14 +68,36 @@ fn execute(command: Command, print: fn([u8]) fails Failure) -> u8 {
 }
 
 fn load_schedule(file: cli.File) -> Schedule {
-  bytes = io.read(file.path()) catch e { fail Failure.cannot_run("{e}") }
+  bytes = read_schedule(file)
   table = schedule_file.parse(bytes) catch mistake { fail refusal(file.text(), mistake) }
-  checked = Schedule(table) catch rejected {
-    fail Failure.refused(rejected.faults.map(fault => "{file.text()}: {table.describe(fault)}"))
+  checked = Schedule(table) catch e { fail rejection(file.text(), e, table.minor, table.tasks) }
+  warn(file, table)
+  checked
+}
+
+fn read_schedule(file: cli.File) -> List<u8> {
+  io.read(file.path()) catch e { fail Failure.cannot_run("{e}") }
+}
+
+fn warn(file: cli.File, table: Table) {
+  for warning in overview.warnings(table) { complain("{file.text()}: warning: {warning}") }
+}
+
+fn plan(file: cli.File, print: fn([u8]) fails Failure) {
+  bytes = read_schedule(file)
+  draft = schedule_file.parse_draft(bytes) catch mistake { fail refusal(file.text(), mistake) }
+  planned = planner.plan(draft) catch e {
+    fail match e {
+      Rejected(rejected) => rejection(file.text(), rejected, draft.minor, draft.tasks)
+      Obstacle(obstacle) => Failure.refused(["{file.text()}: {obstacle.describe(draft)}"])
+    }
   }
 
-  for warning in overview.warnings(table) { complain("{file.text()}: warning: {warning}") }
-  checked
+  filled = schedule_file.fill_in(bytes, planned.table)
+  read_back = schedule_file.parse(filled) catch _ { panic("a planned file has no mistakes") }
+  if read_back != planned.table { panic("a planned file reads back as its table") }
+  warn(file, planned.table)
+  print(filled)
 }
 
 fn check(checked: Schedule, print: fn([u8]) fails Failure) -> u8 {
@@ -189,6 +214,10 @@ fn SimulateOptions.spikes(self, checked: Schedule) -> Spikes? {
 fn refusal(file_name: Str, mistake: Mistake) -> Failure {
   place = if mistake.line is some(line) { "{file_name}:{line}" } else { "{file_name}" }
   :refused(["{place}: {mistake.message}"])
+}
+
+fn rejection(file_name: Str, rejected: Rejected, minor: Positive, tasks: [Task]) -> Failure {
+  :refused(rejected.faults.map(fault => "{file_name}: {fault.describe(minor, tasks)}"))
 }
 
 // Says what went wrong, and returns the exit code.

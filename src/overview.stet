@@ -2,7 +2,7 @@
 import unicode
 import ./lateness { Lateness }
 import ./micros
-import ./schedule { Table }
+import ./schedule { Table, find_listed }
 
 pub fn frames(table: Table) -> Text {
   var rows: List<List<Text>> = [["frame", "critical", "optional", "tasks"]]
@@ -28,9 +28,8 @@ pub fn not_ok_line(name: Str, worst: Lateness) -> Text {
 }
 
 pub fn warnings(table: Table) -> List<Text> {
-  var found = List<Text>(), is_listed = List.filled(table.tasks.size, false)
+  var found = List<Text>()
   for position, frame in table.frames {
-    for id in frame { is_listed[id] = true }
     excess = table.full_load(frame) - table.minor
     if excess > 0 {
       found.push(
@@ -39,6 +38,7 @@ pub fn warnings(table: Table) -> List<Text> {
     }
   }
 
+  is_listed = find_listed(table.frames, table.tasks.size)
   for id, task in table.tasks {
     if not is_listed[id] { found.push("{task.name} isn't in any frame") }
   }

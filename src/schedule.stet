@@ -87,8 +87,12 @@ spec fn is_next_overbooked(table: Table, from: Int, next: Int) -> Bool {
 pub spec fn keeps_period(table: Table, id: Int) -> Bool {
   (some(:critical(period)) | some(:optional(some(period)))) =
     table.tasks.get(id)?.kind else return true
-  table.frames.size % period == 0 and every first in 0..table.frames.size - period + 1 {
-    if first % period == 0 { listings(table.frames[first..first + period], id) == 1 }
+  is_once_in_each(table.frames, id, period)
+}
+
+spec fn is_once_in_each(frames: [List<TaskId>], id: Int, period: Positive) -> Bool {
+  frames.size % period == 0 and every first in 0..frames.size - period + 1 {
+    if first % period == 0 { listings(frames[first..first + period], id) == 1 }
   }
 }
 
@@ -101,8 +105,9 @@ pub fn Schedule.new(table: Table) -> Schedule {
   claim if succeeds { result.table == table }
 
   var faults = overloaded_frames(table)
-  for id in 0..table.tasks.size {
-    if period_fault(table, id) is some(fault) { faults.push(fault) }
+  for id, task in table.tasks {
+    period = task.kind.period() else continue
+    if period_fault(table.frames, id, period) is some(fault) { faults.push(fault) }
   }
 
   if not faults.is_empty() { fail Rejected { faults } }
@@ -162,20 +167,30 @@ fn overloaded_frames(table: Table) -> List<Fault> {
 }
 
 // Finds the first period in which a task isn't listed exactly once.
-fn period_fault(table: Table, id: TaskId) -> Fault? {
-  require id < table.tasks.size
-  claim (result is none) == keeps_period(table, id)
+pub fn period_fault(frames: [List<TaskId>], id: TaskId, period: Positive) -> Fault? {
+  claim (result is none) == is_once_in_each(frames, id, period)
 
-  period = try table.tasks[id].kind.period()
-  if table.frames.size % period != 0 { return :uneven_period(id) }
-  for first in 0..table.frames.size - period + 1 {
+  if frames.size % period != 0 { return :uneven_period(id) }
+  for first in 0..frames.size - period + 1 {
     if first % period != 0 { continue }
-    count = table.frames[first..first + period].sum(frame => frame.count(listed => listed == id))
+    count = frames[first..first + period].sum(frame => frame.count(listed => listed == id))
     if count != 1 { return :off_period(id, first, first + period - 1, count) }
   }
 
   none
 }
+
+// Whether each task is in any of the frames, by its id.
+pub fn find_listed(frames: [List<TaskId>], task_count: Size) -> List<Bool> {
+  var is_listed = List.filled(task_count, false)
+  for frame in frames {
+    for id in frame { is_listed[id] = true }
+  }
+
+  is_listed
+}
+
+pub fn Table.is_critical(self, id: TaskId) -> Bool { @tasks[id].kind is :critical(_) }
 
 // Returns the tasks of a run's nth minor frame. The major frame repeats forever.
 pub fn Table.tasks_in(self, frame: Count) -> [TaskId] { @frames[frame % @frames.size] }
@@ -200,14 +215,14 @@ pub fn Table.full_load(self, frame: [TaskId]) -> Total {
   load
 }
 
-pub fn Table.describe(self, fault: Fault) -> Text {
-  match fault {
+pub fn Fault.describe(self, minor: Positive, tasks: [Task]) -> Text {
+  match self {
     :overloaded(frame, load) => "minor frame {frame} has {micros.text(load)} of critical budgets, "
-      + "but lasts {micros.text(@minor)}"
-    :uneven_period(id) => "the period of {@tasks[id].name} doesn't divide the major frame"
+      + "but lasts {micros.text(minor)}"
+    :uneven_period(id) => "the period of {tasks[id].name} doesn't divide the major frame"
     :off_period(id, first, last, count) => {
       span = if first == last { "frame {first}" } else { "frames {first}-{last}" }
-      "{@tasks[id].name} has to be listed once in minor {span}, but is listed {count} times"
+      "{tasks[id].name} has to be listed once in minor {span}, but is listed {count} times"
     }
   }
 }

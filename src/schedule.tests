@@ -11,7 +11,10 @@ fn table_of(period: Positive, frames: List<List<TaskId>>, budget: Micros = 6000)
 }
 
 fn faults_of(table: Table) -> List<Text> {
-  _ = Schedule(table) catch e { return e.faults.map(fault => table.describe(fault)) }
+  _ = Schedule(table) catch e {
+    return e.faults.map(fault => fault.describe(table.minor, table.tasks))
+  }
+
   []
 }
 

@@ -1,0 +1,135 @@
+// Fills in a draft's frames. The tasks that it lists are *kept*, and the others are *placed*.
+import ./micros { Micros, Total }
+import ./placing { NoRoom, Spot, place }
+import ./schedule {
+  Count, Draft, Fault, Rejected, Schedule, Table, TaskId, find_listed, period_fault,
+}
+import ./search { GaveUp }
+import ./spacing { Job }
+
+const max_frames = 100_000
+pub const max_steps = 1_000_000_000
+
+pub type Obstacle =
+  | too_many_frames
+  | overfull(frame: Size)
+  | too_much_work(needed: Total)
+  | no_room(task: TaskId)
+  | gave_up(steps: Count)
+
+// Fails with Rejected for broken periods, and otherwise with the first Obstacle that applies.
+pub fn plan(draft: Draft, steps: Count = max_steps) -> Schedule {
+  kept = kept_table(draft)
+  spare = spare_time(kept)
+  jobs = jobs_in_turn(kept)
+  needed = time_needed(kept, jobs)
+  if needed > i128(kept.minor) * kept.frames.size { fail Obstacle.too_much_work(needed) }
+
+  spots = place(spare, jobs, steps) catch e {
+    fail match e {
+      NoRoom(no_room) => Obstacle.no_room(no_room.job.id)
+      GaveUp(_) => Obstacle.gave_up(steps)
+    }
+  }
+
+  Schedule(with_spots(kept, spots)) catch _ { panic("a planned table passes the check") }
+}
+
+// Returns the table of just the kept tasks.
+fn kept_table(draft: Draft) -> Table {
+  faults = period_faults(draft)
+  if not faults.is_empty() { fail Rejected { faults } }
+  if draft.frame_count > max_frames { fail Obstacle.too_many_frames }
+
+  var frames = copy draft.frames
+  frames.grow_to(draft.frame_count, [])
+  Table { minor: draft.minor, tasks: draft.tasks, frames }
+}
+
+fn period_faults(draft: Draft) -> List<Fault> {
+  var faults = List<Fault>()
+  for id, is_kept in find_listed(draft.frames, draft.tasks.size) {
+    period = draft.tasks[id].kind.period() else continue
+    if is_kept {
+      if period_fault(draft.frames, id, period) is some(fault) { faults.push(fault) }
+    } else if draft.frame_count % period != 0 {
+      faults.push(:uneven_period(id))
+    }
+  }
+
+  faults
+}
+
+fn spare_time(kept: Table) -> List<Micros> {
+  var spare = List<Micros>()
+  for position, frame in kept.frames {
+    load = kept.full_load(frame)
+    if load > kept.minor { fail Obstacle.overfull(position) }
+    spare.push(kept.minor - Int(load))
+  }
+
+  spare
+}
+
+// Returns the tasks to place, in the order that they choose.
+fn jobs_in_turn(kept: Table) -> List<Job> {
+  size = kept.frames.size
+  var jobs = List<Job>()
+  for id, is_kept in find_listed(kept.frames, kept.tasks.size) {
+    task = kept.tasks[id]
+    if not is_kept {
+      jobs.push(Job { id, budget: task.budget, period: task.kind.period() else size })
+    }
+  }
+
+  // A job's time in a major frame is in exact proportion to its budget divided by its period.
+  jobs.sort_by(job => (job.period != 1, -time_per_major(job, size)))
+  jobs
+}
+
+fn time_per_major(job: Job, frame_count: Size) -> Total {
+  i128(job.budget) * (frame_count / job.period)
+}
+
+fn time_needed(kept: Table, jobs: [Job]) -> Total {
+  var needed: Total = 0
+  for frame in kept.frames { needed += kept.full_load(frame) }
+  for job in jobs { needed += time_per_major(job, kept.frames.size) }
+  needed
+}
+
+fn with_spots(kept: Table, spots: [Spot]) -> Table {
+  var gained = List.filled(kept.frames.size, List<TaskId>())
+  for spot in spots.sorted_by(spot => spot.job.id) {
+    for position in spot.offset..gained.size by spot.job.period {
+      gained[position].push(spot.job.id)
+    }
+  }
+
+  frames = List.filled_by(gained.size, position => {
+    merged(kept, kept.frames[position], gained[position])
+  })
+
+  Table { minor: kept.minor, tasks: kept.tasks, frames }
+}
+
+// Placed critical tasks go just after the last kept one, and placed optional tasks go last.
+fn merged(table: Table, kept: [TaskId], placed: [TaskId]) -> List<TaskId> {
+  cut = if kept.find_last_where(id => table.is_critical(id)) is some(last) { last + 1 } else { 0 }
+  critical = placed.filter(id => table.is_critical(id))
+  optional = placed.filter(id => not table.is_critical(id))
+  kept[..cut] + critical + kept[cut..] + optional
+}
+
+pub fn Obstacle.describe(self, draft: Draft) -> Text {
+  match self {
+    :too_many_frames => "too many frames: the major frame has {draft.frame_count.with_commas()}, "
+      + "and plan takes up to {max_frames.with_commas()}"
+    :overfull(frame) => "minor frame {frame} is already overfull"
+    :too_much_work(needed) => "the tasks need {micros.text(needed)} of each "
+      + "{micros.text(i128(draft.minor) * draft.frame_count)} major frame"
+    :no_room(id) => "no room for {draft.tasks[id].name} at even spacing"
+    :gave_up(steps) =>
+      "gave up after {steps.with_commas()} steps of searching, " + "so a table may or may not exist"
+  }
+}
