@@ -40,6 +40,26 @@ test "a job that's too long to fit beside those in every frame takes next to no 
   }
 }
 
+test "one long job too many is found by counting, and not by trying every order" {
+  pairs = List.filled_by(21, n => (60 + n, 20))
+  expect offsets_for(List.filled(20, Micros(100)), pairs, max_steps: 20_000) fails NoRoom {
+    job: Job { id: 20, .. },
+  }
+}
+
+test "counting allows for offsets that a single full frame spoils" {
+  spare = List.filled_by(40, frame => Micros(if frame < 8 { 0 } else { 100 }))
+  expect offsets_for(spare, List.filled_by(13, n => (60 + n, 20)), max_steps: 20_000) fails NoRoom {
+    job: Job { id: 12, .. },
+  }
+}
+
+test "short jobs leave a frame clear for a long one that chooses after them" {
+  pairs = List.filled(30, (20, 10)) + [(90, 100)]
+  offsets = offsets_for(List.filled(100, Micros(100)), pairs, max_steps: 2_000_000)
+  expect not offsets[..30].has(9) and offsets[30] == 9
+}
+
 // Tries each choice in the order of preference, and returns the first offsets that place every job.
 // `furthest` is the most jobs that it ever had in place.
 fn plain_offsets(spare: [Int], jobs: [Job], done: [Int], edit furthest: Int) -> List<Int>? {

@@ -8,7 +8,7 @@ import ./search { GaveUp }
 import ./spacing { Job }
 
 const max_frames = 100_000
-pub const max_steps = 1_000_000_000
+const max_steps = 2_000_000_000
 
 pub type Obstacle =
   | too_many_frames

@@ -3,6 +3,7 @@
 // It backtracks over every offset of every job, so the order of its tries decides only how long it
 // takes. The jobs that have most often found no room go first, and it starts again now and then to
 // move them up. A few jobs that clash are then tried on their own, however many others there are.
+import ./crowding { is_crowded }
 import ./micros { Micros }
 import ./schedule { Count }
 import ./spacing { Job }
@@ -43,8 +44,11 @@ pub fn Search.find_way(edit self, spare: [Micros], jobs: [Job]) -> List<Micros>?
     match @place_all(edit left, edit open) {
       :found => return left
       :no_way => return none
-      :start_again => backtracks += 50 + backtracks / 4
+      :start_again => {}
     }
+
+    if backtracks == 0 and @rules_out(spare, jobs) { return none }
+    backtracks += 50 + backtracks / 4
   }
 }
 
@@ -55,14 +59,17 @@ fn Search.place_all(edit self, edit spare: [Micros], edit open: List<Job>) -> Ou
   at = open.find_max_by(job => @dead_ends[job.id]) else return :found
   job = open.remove(at)
   latest = @offsets[job.id]
-  var has_room = false
+  var tries = 0
   for turn in 0..job.period {
     // The job's latest offset goes first, and then the others in order.
     offset = if turn == 0 { latest } else if turn <= latest { turn - 1 } else { turn }
     @spend(spare.size / job.period)
     if not job.fits(spare, offset) { continue }
 
-    has_room = true
+    // Counting is slow, so it waits until a first try has failed.
+    tries += 1
+    if tries == 2 and @rules_out(spare, copy open + [job]) { break }
+
     @spend(2 * spare.size / job.period)
     job.reserve(edit spare, offset)
     outcome = @place_all(edit spare, edit open)
@@ -73,9 +80,23 @@ fn Search.place_all(edit self, edit spare: [Micros], edit open: List<Job>) -> Ou
     job.release(edit spare, offset)
   }
 
-  if not has_room { @dead_ends[job.id] += 1 }
+  if tries == 0 { @dead_ends[job.id] += 1 }
   open.insert(at, job)
   :no_way
+}
+
+// Whether counting shows that the jobs can't all fit.
+fn Search.rules_out(edit self, spare: [Micros], jobs: [Job]) -> Bool {
+  var spans = Set.of([spare.size])
+  for job in jobs { spans.add(job.period) }
+  for span in spans {
+    var steps: Count = 0
+    is_too_many = is_crowded(spare, jobs, span, edit steps)
+    @spend(steps)
+    if is_too_many { return true }
+  }
+
+  false
 }
 
 // A step is about one look at one frame or job.

@@ -1,0 +1,61 @@
+// Shows by counting that jobs can't all fit, where a search would try each way of swapping them.
+import ./micros { Micros, Total }
+import ./schedule { Count, Positive }
+import ./spacing { Job, rooms }
+
+// A way to weigh budgets and spare time alike, so that a frame weighs at least as much as any jobs
+// that fit in it together. Both give no weight to a time that's shorter than their unit.
+type Scale = whole(unit: Positive) | exact(unit: Positive)
+
+fn Scale.weigh(self, time: Micros) -> Micros {
+  match self {
+    :whole(unit) => time / unit
+    :exact(unit) => if time < unit { 0 } else { time }
+  }
+}
+
+// Offsets that all have the same room.
+data Group { room: Micros, count: Size }
+
+// Whether the jobs that repeat within `span` frames outweigh the room at its offsets, on some
+// scale. It adds the steps that it took to `steps`.
+pub fn is_crowded(spare: [Micros], jobs: [Job], span: Positive, edit steps: Count) -> Bool {
+  inside = jobs.filter(job => span % job.period == 0)
+  groups = grouped(rooms(spare, span).sorted())
+  steps += spare.size + 20 * span + 20 * jobs.size
+
+  for unit in Set.of(inside.map(job => job.budget)) {
+    if unit == 0 { continue }
+    steps += 6 * (inside.size + groups.size)
+    for scale in [Scale.whole(unit), Scale.exact(unit)] {
+      if demand(scale, inside, span) > supply(scale, groups) { return true }
+    }
+  }
+
+  false
+}
+
+fn grouped(rooms: [Micros]) -> List<Group> {
+  var groups = List<Group>()
+  for room in rooms {
+    if groups.last()?.room == room {
+      groups[groups.size - 1].count += 1
+    } else {
+      groups.push(Group { room, count: 1 })
+    }
+  }
+
+  groups
+}
+
+fn demand(scale: Scale, jobs: [Job], span: Positive) -> Total {
+  var total: Total = 0
+  for job in jobs { total += i128(span / job.period) * scale.weigh(job.budget) }
+  total
+}
+
+fn supply(scale: Scale, groups: [Group]) -> Total {
+  var total: Total = 0
+  for group in groups { total += i128(group.count) * scale.weigh(group.room) }
+  total
+}
