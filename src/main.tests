@@ -2,6 +2,7 @@
 import sim
 import server/scenarios { CommandResult, run_command, start_command, write_file }
 import ./model { Case, any_case, any_overbooked_case, any_time, shown, unaligned }
+import ./plan_model { any_draft, model_plan }
 
 const kiln: [u8] = embed "../examples/kiln.schedule"
 const kiln_trace: [u8] = embed "../examples/kiln.trace"
@@ -628,10 +629,12 @@ test "plan finds an exact fit that the first choices would miss" with scenarios 
   expect_plan(schedule, "{schedule}frame a b\nframe c e d\n")
 }
 
+const no_time_to_recover =
+  "cyclic: s: warning: the critical budgets fill every frame, which leaves no time to recover in\n"
+
 test "plan gives check's warnings for its result, and not for the draft" with scenarios {
   schedule = "minor 1s\nmajor 1s\ntask o optional 0us\ntask a critical 1s every 1s\n"
-  warning = "the critical budgets fill every frame, which leaves no time to recover in"
-  expect_plan(schedule, "{schedule}frame a o\n", "cyclic: s: warning: {warning}\n")
+  expect_plan(schedule, "{schedule}frame a o\n", no_time_to_recover)
 }
 
 test "plan names the first task, in the order of choosing, that has no room" with scenarios {
@@ -699,4 +702,51 @@ test "plan's sums of the longest times don't overflow" with scenarios {
 
   schedule = "minor {longest}\nmajor {longest}\ntask a optional {longest}\n"
   expect_plan(schedule, "{schedule}frame a\n")
+}
+
+test "plan prints what the model does" (has_frame_lines: Bool) with scenarios {
+  draft = any_draft()
+  var text = draft.schedule_text()
+  if not has_frame_lines and draft.frames.all(frame => frame.is_empty()) {
+    text = text.replace("frame \n", "")
+  }
+
+  match model_plan(draft) {
+    :refused(message) => expect_no_plan(text, [message])
+    :planned(planned) => {
+      // The model's empty frame lines end with a space, which one that plan adds doesn't have.
+      var expected = planned.schedule_text()
+      if not text.contains("frame") { expected = expected.replace("frame \n", "frame\n") }
+      is_full = planned.frames.all(frame => {
+        frame.sum(id => if planned.tasks[id].is_critical { planned.tasks[id].budget } else { 0 })
+          == planned.minor
+      })
+
+      expect_plan(text, expected, if is_full { no_time_to_recover } else { "" })
+    }
+  }
+}
+
+test "however a file is laid out, plan keeps its lines, and its output is final" (seed: u8)
+    with scenarios {
+  draft = any_draft()
+  :planned(planned) = model_plan(draft) else return
+  mark = if seed % 2 == 0 { "\u{feff}" } else { "" }
+  text = mark + laid_out(draft.schedule_text(), line_endings)
+  with_tool(() => {
+    write_file("s", text)
+    result = run_command("plan s")
+    expect result.exit_code == 0 and not result.stdout.contains("\r\n")
+    printed = result.stdout.split('\n').list()
+    for at, line in text.split('\n').list() {
+      expect printed[at].cut('#').1?.trim() == line.cut('#').1?.trim()
+      if not line.trim().starts_with("frame") { expect printed[at].trim() == line.trim() }
+    }
+
+    write_file("s", result.stdout)
+    expect run_command("plan s") == result
+    write_file("model", planned.schedule_text())
+    expect run_command("check s").stdout == run_command("check model").stdout
+    expect run_command("simulate s --frames 24").stdout.contains("24 frames, no overruns")
+  })
 }
