@@ -2,7 +2,7 @@
 import ./micros { Micros }
 import ./schedule { Count }
 import ./search { Search }
-import ./spacing { Job, rooms }
+import ./spacing { Job, has_no_way, is_way, load, rooms }
 
 pub data Spot { job: Job, offset: Size }
 
@@ -12,6 +12,8 @@ pub data NoRoom { job: Job }
 // Each job takes the offset that it most prefers, of those that leave a way to place the rest.
 // Steps are counted only in a search, so jobs that all get their first choice never give up.
 pub fn place(spare: [Micros], jobs: [Job], max_steps: Count) -> List<Spot> {
+  claim if fails NoRoom(_) { has_no_way(spare, jobs) }
+
   var search = Search(jobs.map(job => job.id + 1).max() else 0, max_steps)
   find_first_way(edit search, spare, jobs)
 
@@ -27,15 +29,23 @@ pub fn place(spare: [Micros], jobs: [Job], max_steps: Count) -> List<Spot> {
 
 // Adds one job at a time, and moves the earlier ones only if it doesn't fit beside them.
 fn find_first_way(edit search: Search, spare: [Micros], jobs: [Job]) {
+  claim if fails NoRoom(_) { has_no_way(spare, jobs) }
+
   // The first jobs may run in every frame. They have no choice, so no search has to move them.
   var fixed = 0, beside_fixed = copy spare
   var left = copy spare
   for turn, job in jobs {
+    invariant fixed <= turn and is_left_by(spare, jobs[..fixed], beside_fixed)
+
     room = rooms(left, job.period)
     offset = most_preferred(room)
     if room[offset] < job.budget {
       search.put_first(job)
-      left = search.find_way(beside_fixed, jobs[fixed..=turn]) else fail NoRoom { job }
+      left = search.find_way(beside_fixed, jobs[fixed..=turn]) else {
+        proof more_jobs_have_no_way(spare, jobs, fixed, turn + 1, beside_fixed)
+        fail NoRoom { job }
+      }
+
       continue
     }
 
@@ -66,4 +76,26 @@ fn choose(edit search: Search, spare: [Micros], job: Job, rest: [Job]) -> Size {
 // The offset whose fullest frame is least full, and then the earliest.
 fn most_preferred(room: [Int]) -> Size {
   room.find_max_by(time => time) else panic("a period has a frame")
+}
+
+// Whether `left` is what the jobs leave of `spare`, at any offsets.
+spec fn is_left_by(spare: [Micros], jobs: [Job], left: [Micros]) -> Bool {
+  left.size == spare.size and every offsets: List<Int> {
+    every frame, time in left { time == spare[frame] - load(jobs, offsets, frame) }
+  }
+}
+
+proof fn more_jobs_have_no_way(spare: [Micros], jobs: [Job], first: Int, end: Int, left: [Micros]) {
+  require 0 <= first <= end <= jobs.size
+  require is_left_by(spare, jobs[..first], left), has_no_way(left, jobs[first..end])
+  claim has_no_way(spare, jobs)
+
+  prove every offsets: List<Int> {
+    if is_way(spare, jobs, offsets) { is_way(left, jobs[first..end], offsets) }
+  } by {
+    prove every frame, _ in left {
+      load(jobs[..first], offsets, frame) + load(jobs[first..end], offsets, frame)
+        <= load(jobs, offsets, frame)
+    }
+  }
 }

@@ -1,11 +1,14 @@
 // Fills in a draft's frames. The tasks that it lists are *kept*, and the others are *placed*.
+part plan_rules
+
 import ./micros { Micros, Total }
 import ./placing { NoRoom, Spot, place }
 import ./schedule {
-  Count, Draft, Fault, Rejected, Schedule, Table, TaskId, find_listed, period_fault,
+  Count, Draft, Fault, Rejected, Schedule, Table, TaskId, find_listed, full_budget, is_listed,
+  period_fault,
 }
 import ./search { GaveUp }
-import ./spacing { Job }
+import ./spacing { Job, has_no_way, is_way, load }
 
 const max_frames = 100_000
 const max_steps = 2_000_000_000
@@ -19,12 +22,16 @@ pub type Obstacle =
 
 // Fails with Rejected for broken periods, and otherwise with the first Obstacle that applies.
 pub fn plan(draft: Draft, steps: Count = max_steps) -> Schedule {
+  // There's "no room" only if each way of spacing the placed tasks evenly overfills some frame.
+  claim if fails Obstacle.no_room(_) { has_no_even_table(draft) }
+
   kept = kept_table(draft)
   spare = spare_time(kept)
   jobs = jobs_in_turn(kept)
   needed = time_needed(kept, jobs)
   if needed > i128(kept.minor) * kept.frames.size { fail Obstacle.too_much_work(needed) }
 
+  proof no_way_means_no_table(draft, kept, spare, jobs)
   spots = place(spare, jobs, steps) catch e {
     fail match e {
       NoRoom(no_room) => Obstacle.no_room(no_room.job.id)
@@ -37,6 +44,9 @@ pub fn plan(draft: Draft, steps: Count = max_steps) -> Schedule {
 
 // Returns the table of just the kept tasks.
 fn kept_table(draft: Draft) -> Table {
+  claim if succeeds { is_kept_table(draft, result) }
+  claim never (fails Obstacle.no_room(_))
+
   faults = period_faults(draft)
   if not faults.is_empty() { fail Rejected { faults } }
   if draft.frame_count > max_frames { fail Obstacle.too_many_frames }
@@ -61,11 +71,14 @@ fn period_faults(draft: Draft) -> List<Fault> {
 }
 
 fn spare_time(kept: Table) -> List<Micros> {
+  claim if succeeds { is_spare_time(kept, result) }
+  claim never (fails Obstacle.no_room(_))
+
   var spare = List<Micros>()
   for position, frame in kept.frames {
-    load = kept.full_load(frame)
-    if load > kept.minor { fail Obstacle.overfull(position) }
-    spare.push(kept.minor - Int(load))
+    used = kept.full_load(frame)
+    if used > kept.minor { fail Obstacle.overfull(position) }
+    spare.push(kept.minor - Int(used))
   }
 
   spare
@@ -73,9 +86,13 @@ fn spare_time(kept: Table) -> List<Micros> {
 
 // Returns the tasks to place, in the order that they choose.
 fn jobs_in_turn(kept: Table) -> List<Job> {
+  claim is_permutation(result, jobs_to_place(kept, kept.tasks.size))
+
   size = kept.frames.size
   var jobs = List<Job>()
   for id, is_kept in find_listed(kept.frames, kept.tasks.size) {
+    invariant jobs == jobs_to_place(kept, id)
+
     task = kept.tasks[id]
     if not is_kept {
       jobs.push(Job { id, budget: task.budget, period: task.kind.period() else size })

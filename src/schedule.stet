@@ -96,6 +96,10 @@ spec fn is_once_in_each(frames: [List<TaskId>], id: Int, period: Positive) -> Bo
   }
 }
 
+pub spec fn is_listed(frames: [List<TaskId>], id: TaskId) -> Bool {
+  any frame in frames { frame.has(id) }
+}
+
 pub spec fn listings(frames: [List<TaskId>], id: Int) -> Int {
   frames.sum(frame => frame.count(listed => listed == id))
 }
@@ -182,12 +186,15 @@ pub fn period_fault(frames: [List<TaskId>], id: TaskId, period: Positive) -> Fau
 
 // Whether each task is in any of the frames, by its id.
 pub fn find_listed(frames: [List<TaskId>], task_count: Size) -> List<Bool> {
-  var is_listed = List.filled(task_count, false)
+  claim result.size == task_count
+  claim every id, is_found in result { is_found == is_listed(frames, id) }
+
+  var found = List.filled(task_count, false)
   for frame in frames {
-    for id in frame { is_listed[id] = true }
+    for id in frame { found[id] = true }
   }
 
-  is_listed
+  found
 }
 
 pub fn Table.is_critical(self, id: TaskId) -> Bool { @tasks[id].kind is :critical(_) }

@@ -6,7 +6,9 @@
 import ./crowding { is_crowded }
 import ./micros { Micros }
 import ./schedule { Count }
-import ./spacing { Job }
+import ./spacing {
+  Job, has_no_way, is_ruled_out, none_is_left, ruled_out_by_a_frame, ruled_out_by_the_rest,
+}
 
 pub data GaveUp {}
 
@@ -36,6 +38,8 @@ pub fn Search.put_first(edit self, job: Job) {
 
 // If the jobs all fit, this sets their `offsets` and returns the time that they leave spare.
 pub fn Search.find_way(edit self, spare: [Micros], jobs: [Job]) -> List<Micros>? {
+  claim if succeeds and result is none { has_no_way(spare, jobs) }
+
   var backtracks = 0
   loop {
     @spend(spare.size + jobs.size)
@@ -52,41 +56,59 @@ pub fn Search.find_way(edit self, spare: [Micros], jobs: [Job]) -> List<Micros>?
   }
 }
 
-// If there's no way, `spare` and `open` end up as they were.
 fn Search.place_all(edit self, edit spare: [Micros], edit open: List<Job>) -> Outcome {
+  claim if succeeds and result is :no_way {
+    spare == old spare and open == old open and has_no_way(old spare, old open)
+  }
+
   // This also bounds the recursion's depth, by the square root of the limit on steps.
   @spend(10 + 2 * open.size)
   at = open.find_max_by(job => @dead_ends[job.id]) else return :found
-  job = open.remove(at)
+  job = open[at]
   latest = @offsets[job.id]
   var tries = 0
   for turn in 0..job.period {
+    invariant spare == old spare and open == old open
+    invariant turn == 0 or (latest < job.period and is_ruled_out(old spare, old open, job, latest))
+    invariant every tried in 0..if turn <= latest { turn - 1 } else { turn } {
+      is_ruled_out(old spare, old open, job, tried)
+    }
+
     // The job's latest offset goes first, and then the others in order.
     offset = if turn == 0 { latest } else if turn <= latest { turn - 1 } else { turn }
     @spend(spare.size / job.period)
-    if not job.fits(spare, offset) { continue }
+    if not job.fits(spare, offset) {
+      proof ruled_out_by_a_frame(old spare, old open, at, offset)
+      continue
+    }
 
     // Counting is slow, so it waits until a first try has failed.
     tries += 1
-    if tries == 2 and @rules_out(spare, copy open + [job]) { break }
+    if tries == 2 and @rules_out(spare, open) { return :no_way }
 
     @spend(2 * spare.size / job.period)
     job.reserve(edit spare, offset)
+    _ = open.remove(at)
+    spec left = spare
     outcome = @place_all(edit spare, edit open)
     if outcome is :found { @offsets[job.id] = offset }
     if outcome is not :no_way { return outcome }
     if @backtracks_left == 0 { return :start_again }
     @backtracks_left -= 1
+    proof ruled_out_by_the_rest(old spare, old open, at, offset, left)
+    open.insert(at, job)
     job.release(edit spare, offset)
   }
 
+  proof none_is_left(old spare, old open, job)
   if tries == 0 { @dead_ends[job.id] += 1 }
-  open.insert(at, job)
   :no_way
 }
 
 // Whether counting shows that the jobs can't all fit.
 fn Search.rules_out(edit self, spare: [Micros], jobs: [Job]) -> Bool {
+  claim if succeeds and result { has_no_way(spare, jobs) }
+
   var spans = Set.of([spare.size])
   for job in jobs { spans.add(job.period) }
   for span in spans {
