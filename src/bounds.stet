@@ -176,3 +176,35 @@ proof fn carried_delay_never_grows(table: Table, position: Int) {
     prove critical_budget(table, listed_in(table, position - 1)) <= table.minor
   }
 }
+
+// If every frame's budgets all fit, no frame can start late, and no task can end late.
+pub proof fn fitting_table_is_never_late(table: Table) {
+  require every frame in table.frames { full_budget(table, frame) <= table.minor }
+  claim if is_sound(table) { is_never_late(table) }
+
+  if is_sound(table) {
+    prove every id in 0..table.tasks.size { is_always_in_time(table, id) } by {
+      prove every finish: Finish {
+        if finish.is_within_budgets(table, id) { finish.late_by(table) == 0 }
+      } by {
+        frame = finish.earlier.size
+        listed = listed_in(table, frame)
+        finish_is_bounded(table, finish, id)
+        fitting_frames_start_on_time(table, frame)
+        prove critical_budget(table, listed[..finish.at + 1])
+          <= full_budget(table, listed[..finish.at + 1])
+          <= full_budget(table, listed)
+        if table.tasks[id].kind is :critical(period) { period_ends(table, frame, period) }
+      }
+    }
+  }
+}
+
+proof fn fitting_frames_start_on_time(table: Table, frame: Int) {
+  require is_sound(table),
+    every listed in table.frames { full_budget(table, listed) <= table.minor }
+  decreases frame
+  claim latest_start(table, frame).by == 0
+
+  if frame > 0 { fitting_frames_start_on_time(table, frame - 1) }
+}

@@ -5,7 +5,10 @@
 part bounds, witnesses
 
 import ./micros { Micros, Total }
-import ./rules { Finish, Start, keeps_budgets, listed_in, past_period, state_after, work }
+import ./rules {
+  Finish, Start, is_always_in_time, is_never_late, keeps_budgets, listed_in, past_period,
+  state_after, work,
+}
 import ./schedule { Schedule, Table, TaskId, critical_budget, full_budget, is_sound }
 
 // `cause` is the minor frame that started on time and began the overruns. It means nothing if `by`

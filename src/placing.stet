@@ -6,12 +6,25 @@ import ./spacing { Job, has_no_way, is_way, load, rooms }
 
 pub data Spot { job: Job, offset: Size }
 
+pub spec fn taken(spots: [Spot], frame: Int) -> Int {
+  spots.sum(spot => spot.job.share(spot.offset, frame))
+}
+
+pub spec fn is_within(spare: [Micros], spots: [Spot]) -> Bool {
+  (every spot in spots { spot.offset < spot.job.period <= spare.size })
+    and every frame, time in spare { taken(spots, frame) <= time }
+}
+
 // The first job that can't be placed, however the earlier ones choose.
 pub data NoRoom { job: Job }
 
 // Each job takes the offset that it most prefers, of those that leave a way to place the rest.
 // Steps are counted only in a search, so jobs that all get their first choice never give up.
 pub fn place(spare: [Micros], jobs: [Job], max_steps: Count) -> List<Spot> {
+  claim if succeeds {
+    result.map(spot => spot.job) == jobs and is_within(spare, result)
+  }
+
   claim if fails NoRoom(_) { has_no_way(spare, jobs) }
 
   var search = Search(jobs.map(job => job.id + 1).max() else 0, max_steps)
@@ -19,6 +32,11 @@ pub fn place(spare: [Micros], jobs: [Job], max_steps: Count) -> List<Spot> {
 
   var left = copy spare, spots = List<Spot>()
   for turn, job in jobs {
+    invariant spots.map(spot => spot.job) == jobs[..turn]
+    invariant every spot in spots { spot.offset < spot.job.period <= spare.size }
+    invariant left.size == spare.size
+      and every frame, time in left { time == spare[frame] - taken(spots, frame) }
+
     offset = choose(edit search, left, job, jobs[turn + 1..])
     job.reserve(edit left, offset)
     spots.push(Spot { job, offset })
@@ -60,6 +78,8 @@ fn find_first_way(edit search: Search, spare: [Micros], jobs: [Job]) {
 
 // The search's offsets are a way to place this job and the rest, and it leaves them as one.
 fn choose(edit search: Search, spare: [Micros], job: Job, rest: [Job]) -> Size {
+  claim if succeeds { job.period <= spare.size }
+
   var room: List<Int> = rooms(spare, job.period).map(time => Int(time))
   loop {
     offset = most_preferred(room)

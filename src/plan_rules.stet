@@ -4,6 +4,24 @@ part of planner
 // The tasks that a draft lists in a minor frame.
 spec fn kept_in(draft: Draft, position: Int) -> [TaskId] { draft.frames.get(position) else [] }
 
+spec fn fills_in(draft: Draft, table: Table) -> Bool {
+  table.minor == draft.minor
+    and table.tasks == draft.tasks
+    and table.frames.size == draft.frame_count
+    and (every id in 0..table.tasks.size { is_listed(table.frames, id) })
+    and every position, frame in table.frames {
+      frame.filter(id => is_listed(draft.frames, id)) == kept_in(draft, position)
+    }
+}
+
+spec fn all_fit(table: Table) -> Bool {
+  every frame in table.frames { full_budget(table, frame) <= table.minor }
+}
+
+spec fn is_complete(draft: Draft) -> Bool {
+  draft.frames.size > 0 and every id in 0..draft.tasks.size { is_listed(draft.frames, id) }
+}
+
 // The time that a task takes in a minor frame if it's placed, in frame `offsets[id]` of each
 // period.
 spec fn placed_time(draft: Draft, id: Int, offsets: [Int], position: Int) -> Int {
@@ -42,8 +60,19 @@ spec fn is_spare_time(kept: Table, spare: [Micros]) -> Bool {
   }
 }
 
+spec fn is_to_place(kept: Table, job: Job) -> Bool {
+  kept.tasks.get(job.id) is some(task)
+    and not is_listed(kept.frames, job.id)
+    and job.budget == task.budget
+}
+
 // The jobs for those of the first `count` tasks that aren't kept.
 spec fn jobs_to_place(kept: Table, count: Int) -> [Job] {
+  claim every job in result { is_to_place(kept, job) }
+  claim every id in 0..min(count, kept.tasks.size) {
+    is_listed(kept.frames, id) or any job in result { job.id == id }
+  }
+
   if count <= 0 { return [] }
   id = count - 1
   earlier = jobs_to_place(kept, id)
@@ -91,5 +120,101 @@ proof fn jobs_take_their_time(
 
   if count > 0 {
     jobs_take_their_time(draft, kept, offsets, position, count - 1)
+  }
+}
+
+// The tasks whose spots are in a minor frame.
+spec fn due_in(spots: [Spot], position: Int) -> [TaskId] {
+  spots.filter(spot => position % spot.job.period == spot.offset).map(spot => spot.job.id)
+}
+
+spec fn is_merged(table: Table, kept: [TaskId], placed: [TaskId], frame: [TaskId]) -> Bool {
+  full_budget(table, frame) == full_budget(table, kept) + full_budget(table, placed)
+    and (every id in kept { frame.has(id) })
+    and (every id in placed { frame.has(id) })
+    and if (every id in kept { is_listed(table.frames, id) })
+        and (every id in placed { not is_listed(table.frames, id) }) {
+          frame.filter(id => is_listed(table.frames, id)) == kept
+        }
+}
+
+spec fn has_spots(kept: Table, spots: [Spot], table: Table) -> Bool {
+  table.minor == kept.minor
+    and table.tasks == kept.tasks
+    and table.frames.size == kept.frames.size
+    and every position, frame in table.frames {
+      is_merged(kept, kept.frames[position], due_in(spots, position), frame)
+    }
+}
+
+// Whether these are spots for just the tasks that aren't kept, and each is inside the major frame.
+spec fn are_for_placed_tasks(kept: Table, spots: [Spot]) -> Bool {
+  (every spot in spots {
+    is_to_place(kept, spot.job) and spot.offset < kept.frames.size
+  })
+    and every id in 0..kept.tasks.size {
+      is_listed(kept.frames, id) or any spot in spots { spot.job.id == id }
+    }
+}
+
+proof fn spots_are_for_placed_tasks(
+  kept: Table,
+  spare: [Micros],
+  jobs: [Job],
+  spots: [Spot],
+  sorted: [Spot],
+) {
+  require is_permutation(jobs, jobs_to_place(kept, kept.tasks.size)), spare.size == kept.frames.size
+  require spots.map(spot => spot.job) == jobs,
+    is_within(spare, spots),
+    is_permutation(sorted, spots)
+  claim are_for_placed_tasks(kept, sorted) and is_within(spare, sorted)
+
+  prove are_for_placed_tasks(kept, spots)
+  prove every frame, _ in spare { taken(sorted, frame) == taken(spots, frame) } by {
+    permutation_sum(sorted, spots, spot => spot.job.share(spot.offset, frame))
+  }
+}
+
+proof fn spots_fill_in(draft: Draft, kept: Table, spare: [Micros], spots: [Spot], table: Table) {
+  require is_kept_table(draft, kept), is_spare_time(kept, spare), has_spots(kept, spots, table)
+  require are_for_placed_tasks(kept, spots), is_within(spare, spots)
+  claim fills_in(draft, table) and all_fit(table)
+  claim if is_complete(draft) { table.frames == draft.frames }
+
+  prove every position, frame in table.frames { full_budget(table, frame) <= table.minor } by {
+    due_tasks_take_their_time(kept, spots, position)
+  }
+
+  prove every position, frame in table.frames {
+    frame.filter(id => is_listed(draft.frames, id)) == kept_in(draft, position)
+  } by {
+    prove every id in due_in(spots, position) { not is_listed(kept.frames, id) }
+    prove every id in kept.frames[position] { is_listed(kept.frames, id) }
+    filter_same(frame, id => is_listed(draft.frames, id), id => is_listed(kept.frames, id))
+  }
+
+  prove every spot in spots { is_listed(table.frames, spot.job.id) } by {
+    prove due_in(spots, spot.offset).has(spot.job.id)
+    prove table.frames[spot.offset].has(spot.job.id)
+  }
+}
+
+proof fn due_tasks_take_their_time(kept: Table, spots: [Spot], position: Int) {
+  require every spot in spots { is_to_place(kept, spot.job) }
+  claim full_budget(kept, due_in(spots, position)) == taken(spots, position)
+}
+
+proof fn kept_tasks_stay(table: Table, kept: [TaskId], cut: Int, middle: [TaskId], last: [TaskId]) {
+  require 0 <= cut <= kept.size
+  claim if (every id in kept { is_listed(table.frames, id) })
+      and (every id in middle { not is_listed(table.frames, id) })
+      and (every id in last { not is_listed(table.frames, id) }) {
+    (kept[..cut] + middle + kept[cut..] + last).filter(id => is_listed(table.frames, id)) == kept
+  } by {
+    prove middle.filter(id => is_listed(table.frames, id)) == []
+    prove last.filter(id => is_listed(table.frames, id)) == []
+    prove kept[..cut].filter(id => is_listed(table.frames, id)) == kept[..cut]
+    prove kept[cut..].filter(id => is_listed(table.frames, id)) == kept[cut..]
   }
 }

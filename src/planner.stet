@@ -1,8 +1,10 @@
 // Fills in a draft's frames. The tasks that it lists are *kept*, and the others are *placed*.
 part plan_rules
 
+import ./lateness { fitting_table_is_never_late }
 import ./micros { Micros, Total }
-import ./placing { NoRoom, Spot, place }
+import ./placing { NoRoom, Spot, is_within, place, taken }
+import ./rules { is_never_late }
 import ./schedule {
   Count, Draft, Fault, Rejected, Schedule, Table, TaskId, find_listed, full_budget, is_listed,
   period_fault,
@@ -22,6 +24,15 @@ pub type Obstacle =
 
 // Fails with Rejected for broken periods, and otherwise with the first Obstacle that applies.
 pub fn plan(draft: Draft, steps: Count = max_steps) -> Schedule {
+  // A plan has the draft's tasks, each in some frame. The kept ones are just where they were.
+  claim if succeeds { fills_in(draft, result.table) }
+
+  // Each frame's budgets all fit, so no task is late in a run that keeps to them.
+  claim if succeeds { all_fit(result.table) and is_never_late(result.table) }
+
+  // A draft that lists all of its tasks, as a plan does, stays as it is.
+  claim if succeeds and is_complete(draft) { result.table.frames == draft.frames }
+
   // There's "no room" only if each way of spacing the placed tasks evenly overfills some frame.
   claim if fails Obstacle.no_room(_) { has_no_even_table(draft) }
 
@@ -32,14 +43,20 @@ pub fn plan(draft: Draft, steps: Count = max_steps) -> Schedule {
   if needed > i128(kept.minor) * kept.frames.size { fail Obstacle.too_much_work(needed) }
 
   proof no_way_means_no_table(draft, kept, spare, jobs)
-  spots = place(spare, jobs, steps) catch e {
+  var spots = place(spare, jobs, steps) catch e {
     fail match e {
       NoRoom(no_room) => Obstacle.no_room(no_room.job.id)
       GaveUp(_) => Obstacle.gave_up(steps)
     }
   }
 
-  Schedule(with_spots(kept, spots)) catch _ { panic("a planned table passes the check") }
+  spec in_turn = spots
+  spots.sort_by(spot => spot.job.id)
+  proof spots_are_for_placed_tasks(kept, spare, jobs, in_turn, spots)
+  table = with_spots(kept, spots)
+  proof spots_fill_in(draft, kept, spare, spots, table)
+  proof fitting_table_is_never_late(table)
+  Schedule(table) catch _ { panic("a planned table passes the check") }
 }
 
 // Returns the table of just the kept tasks.
@@ -115,12 +132,17 @@ fn time_needed(kept: Table, jobs: [Job]) -> Total {
   needed
 }
 
+// The spots are in the order that their tasks were declared.
 fn with_spots(kept: Table, spots: [Spot]) -> Table {
+  proved require every spot in spots { spot.offset < spot.job.period }
+  claim has_spots(kept, spots, result)
+
   var gained = List.filled(kept.frames.size, List<TaskId>())
-  for spot in spots.sorted_by(spot => spot.job.id) {
-    for position in spot.offset..gained.size by spot.job.period {
-      gained[position].push(spot.job.id)
-    }
+  for at, spot in spots {
+    invariant gained.size == kept.frames.size
+    invariant every position, ids in gained { ids == due_in(spots[..at], position) }
+
+    add_spot(edit gained, spot)
   }
 
   frames = List.filled_by(gained.size, position => {
@@ -130,11 +152,28 @@ fn with_spots(kept: Table, spots: [Spot]) -> Table {
   Table { minor: kept.minor, tasks: kept.tasks, frames }
 }
 
+fn add_spot(edit frames: [List<TaskId>], spot: Spot) {
+  proved require spot.offset < spot.job.period
+  claim every position, ids in frames { ids == (old frames)[position] + due_in([spot], position) }
+
+  for position in spot.offset..frames.size by spot.job.period {
+    invariant position % spot.job.period == spot.offset
+    invariant every at, ids in frames {
+      ids == (old frames)[at] + if at < position { due_in([spot], at) } else { [] }
+    }
+
+    frames[position].push(spot.job.id)
+  }
+}
+
 // Placed critical tasks go just after the last kept one, and placed optional tasks go last.
 fn merged(table: Table, kept: [TaskId], placed: [TaskId]) -> List<TaskId> {
+  claim is_merged(table, kept, placed, result)
+
   cut = if kept.find_last_where(id => table.is_critical(id)) is some(last) { last + 1 } else { 0 }
   critical = placed.filter(id => table.is_critical(id))
   optional = placed.filter(id => not table.is_critical(id))
+  proof kept_tasks_stay(table, kept, cut, critical, optional)
   kept[..cut] + critical + kept[cut..] + optional
 }
 

@@ -82,7 +82,7 @@ pub fn Job.release(self, edit spare: [Micros], offset: Size) {
 
 // Returns the room at each offset of a period, which is the time that's left in its fullest frame.
 pub fn rooms(spare: [Micros], period: Positive) -> List<Micros> {
-  claim result.size == period
+  claim result.size == period <= spare.size
   claim every offset, room in result { has_frame(spare, period, offset, room) }
 
   var least = copy spare[..period]
