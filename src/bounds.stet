@@ -194,7 +194,6 @@ pub proof fn fitting_table_is_never_late(table: Table) {
         prove critical_budget(table, listed[..finish.at + 1])
           <= full_budget(table, listed[..finish.at + 1])
           <= full_budget(table, listed)
-        if table.tasks[id].kind is :critical(period) { period_ends(table, frame, period) }
       }
     }
   }

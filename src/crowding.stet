@@ -52,11 +52,7 @@ fn grouped(rooms: [Micros]) -> List<Group> {
   claim every scale: Scale { group_weight(scale, result) == room_weight(scale, rooms) }
 
   var groups = List<Group>()
-  for at, room in rooms {
-    invariant every scale: Scale {
-      group_weight(scale, groups) == room_weight(scale, rooms[..at])
-    }
-
+  for room in rooms {
     if groups.last()?.room == room {
       groups[groups.size - 1].count += 1
     } else {

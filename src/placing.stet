@@ -32,7 +32,6 @@ pub fn place(spare: [Micros], jobs: [Job], max_steps: Count) -> List<Spot> {
 
   var left = copy spare, spots = List<Spot>()
   for turn, job in jobs {
-    invariant spots.map(spot => spot.job) == jobs[..turn]
     invariant every spot in spots { spot.offset < spot.job.period <= spare.size }
     invariant left.size == spare.size
       and every frame, time in left { time == spare[frame] - taken(spots, frame) }
@@ -112,10 +111,5 @@ proof fn more_jobs_have_no_way(spare: [Micros], jobs: [Job], first: Int, end: In
 
   prove every offsets: List<Int> {
     if is_way(spare, jobs, offsets) { is_way(left, jobs[first..end], offsets) }
-  } by {
-    prove every frame, _ in left {
-      load(jobs[..first], offsets, frame) + load(jobs[first..end], offsets, frame)
-        <= load(jobs, offsets, frame)
-    }
   }
 }

@@ -100,7 +100,6 @@ proof fn no_way_means_no_table(draft: Draft, kept: Table, spare: [Micros], jobs:
     prove every position, time in spare {
       time_in(draft, offsets, position) == draft.minor - time + load(jobs, offsets, position)
     } by {
-      permutation_sum(jobs, declared, job => job.share(job.offset_in(offsets), position))
       jobs_take_their_time(draft, kept, offsets, position, kept.tasks.size)
     }
   }
@@ -157,25 +156,6 @@ spec fn are_for_placed_tasks(kept: Table, spots: [Spot]) -> Bool {
     }
 }
 
-proof fn spots_are_for_placed_tasks(
-  kept: Table,
-  spare: [Micros],
-  jobs: [Job],
-  spots: [Spot],
-  sorted: [Spot],
-) {
-  require is_permutation(jobs, jobs_to_place(kept, kept.tasks.size)), spare.size == kept.frames.size
-  require spots.map(spot => spot.job) == jobs,
-    is_within(spare, spots),
-    is_permutation(sorted, spots)
-  claim are_for_placed_tasks(kept, sorted) and is_within(spare, sorted)
-
-  prove are_for_placed_tasks(kept, spots)
-  prove every frame, _ in spare { taken(sorted, frame) == taken(spots, frame) } by {
-    permutation_sum(sorted, spots, spot => spot.job.share(spot.offset, frame))
-  }
-}
-
 proof fn spots_fill_in(draft: Draft, kept: Table, spare: [Micros], spots: [Spot], table: Table) {
   require is_kept_table(draft, kept), is_spare_time(kept, spare), has_spots(kept, spots, table)
   require are_for_placed_tasks(kept, spots), is_within(spare, spots)
@@ -190,13 +170,11 @@ proof fn spots_fill_in(draft: Draft, kept: Table, spare: [Micros], spots: [Spot]
     frame.filter(id => is_listed(draft.frames, id)) == kept_in(draft, position)
   } by {
     prove every id in due_in(spots, position) { not is_listed(kept.frames, id) }
-    prove every id in kept.frames[position] { is_listed(kept.frames, id) }
     filter_same(frame, id => is_listed(draft.frames, id), id => is_listed(kept.frames, id))
   }
 
   prove every spot in spots { is_listed(table.frames, spot.job.id) } by {
     prove due_in(spots, spot.offset).has(spot.job.id)
-    prove table.frames[spot.offset].has(spot.job.id)
   }
 }
 
@@ -211,10 +189,5 @@ proof fn kept_tasks_stay(table: Table, kept: [TaskId], cut: Int, middle: [TaskId
       and (every id in middle { not is_listed(table.frames, id) })
       and (every id in last { not is_listed(table.frames, id) }) {
     (kept[..cut] + middle + kept[cut..] + last).filter(id => is_listed(table.frames, id)) == kept
-  } by {
-    prove middle.filter(id => is_listed(table.frames, id)) == []
-    prove last.filter(id => is_listed(table.frames, id)) == []
-    prove kept[..cut].filter(id => is_listed(table.frames, id)) == kept[..cut]
-    prove kept[cut..].filter(id => is_listed(table.frames, id)) == kept[cut..]
   }
 }

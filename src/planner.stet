@@ -50,9 +50,7 @@ pub fn plan(draft: Draft, steps: Count = max_steps) -> Schedule {
     }
   }
 
-  spec in_turn = spots
   spots.sort_by(spot => spot.job.id)
-  proof spots_are_for_placed_tasks(kept, spare, jobs, in_turn, spots)
   table = with_spots(kept, spots)
   proof spots_fill_in(draft, kept, spare, spots, table)
   proof fitting_table_is_never_late(table)
@@ -139,7 +137,6 @@ fn with_spots(kept: Table, spots: [Spot]) -> Table {
 
   var gained = List.filled(kept.frames.size, List<TaskId>())
   for at, spot in spots {
-    invariant gained.size == kept.frames.size
     invariant every position, ids in gained { ids == due_in(spots[..at], position) }
 
     add_spot(edit gained, spot)

@@ -68,6 +68,7 @@ fn Search.place_all(edit self, edit spare: [Micros], edit open: List<Job>) -> Ou
   latest = @offsets[job.id]
   var tries = 0
   for turn in 0..job.period {
+    // Each offset that has been tried is ruled out, and has left nothing changed.
     invariant spare == old spare and open == old open
     invariant turn == 0 or (latest < job.period and is_ruled_out(old spare, old open, job, latest))
     invariant every tried in 0..if turn <= latest { turn - 1 } else { turn } {

@@ -58,9 +58,6 @@ pub fn Job.reserve(self, edit spare: [Micros], offset: Size) {
 
   for frame in offset..spare.size by @period {
     invariant frame % @period == offset and spare.size == (old spare).size
-    invariant every at, time in spare {
-      time == (old spare)[at] - if at < frame { @share(offset, at) } else { 0 }
-    }
 
     spare[frame] -= @budget
   }
@@ -72,9 +69,6 @@ pub fn Job.release(self, edit spare: [Micros], offset: Size) {
 
   for frame in offset..spare.size by @period {
     invariant frame % @period == offset and spare.size == (old spare).size
-    invariant every at, time in spare {
-      time == (old spare)[at] + if at < frame { @share(offset, at) } else { 0 }
-    }
 
     spare[frame] += @budget
   }
@@ -88,15 +82,8 @@ pub fn rooms(spare: [Micros], period: Positive) -> List<Micros> {
   var least = copy spare[..period]
   for first in period..spare.size by period {
     invariant first % period == 0 and least.size == period
-    invariant every at, room in least { has_frame(spare, period, at, room) }
 
-    for offset in 0..period {
-      invariant least.size == period
-      invariant every at, room in least { has_frame(spare, period, at, room) }
-
-      prove (first + offset) % period == offset
-      least[offset] = min(least[offset], spare[first + offset])
-    }
+    for offset in 0..period { least[offset] = min(least[offset], spare[first + offset]) }
   }
 
   least
@@ -118,8 +105,6 @@ pub proof fn ruled_out_by_a_frame(spare: [Micros], jobs: [Job], at: Int, offset:
   require 0 <= at < jobs.size
   require any frame, time in spare { jobs[at].share(offset, frame) > time }
   claim is_ruled_out(spare, jobs, jobs[at], offset)
-
-  splits(jobs, at)
 }
 
 pub proof fn ruled_out_by_the_rest(
@@ -132,13 +117,6 @@ pub proof fn ruled_out_by_the_rest(
   require 0 <= at < jobs.size, jobs[at].leaves(spare, offset, left)
   require has_no_way(left, jobs.without(at))
   claim is_ruled_out(spare, jobs, jobs[at], offset)
-
-  splits(jobs, at)
-  prove every offsets: List<Int> {
-    if is_way(spare, jobs, offsets) and jobs[at].offset_in(offsets) == offset {
-      is_way(left, jobs.without(at), offsets)
-    }
-  }
 }
 
 pub proof fn none_is_left(spare: [Micros], jobs: [Job], job: Job) {
@@ -147,16 +125,5 @@ pub proof fn none_is_left(spare: [Micros], jobs: [Job], job: Job) {
 
   prove every offsets: List<Int> { not is_way(spare, jobs, offsets) } by {
     prove is_ruled_out(spare, jobs, job, job.offset_in(offsets))
-  }
-}
-
-proof fn splits(jobs: [Job], at: Int) {
-  require 0 <= at < jobs.size
-  claim every offsets: List<Int> {
-    every frame: Int {
-      load(jobs, offsets, frame)
-        == load(jobs.without(at), offsets, frame)
-          + jobs[at].share(jobs[at].offset_in(offsets), frame)
-    }
   }
 }

@@ -44,12 +44,6 @@ proof fn outweighed(scale: Scale, spare: [Micros], jobs: [Job], span: Positive, 
       } by {
         counts_runs(scale, job, offsets, span)
       }
-
-      sum_same(
-        inside,
-        job => weight_until(scale, job, offsets, span),
-        job => span / job.period * weight(scale, job.budget),
-      )
     }
   }
 }
@@ -65,20 +59,6 @@ proof fn folds(spare: [Micros], jobs: [Job], span: Positive, room: [Micros], off
 
   prove every frame, _ in spare {
     load(inside, offsets, frame % span) <= load(jobs, offsets, frame)
-  } by {
-    folded_load(jobs, span, offsets, frame)
-  }
-}
-
-proof fn folded_load(jobs: [Job], span: Positive, offsets: [Int], frame: Int) {
-  require frame >= 0
-  decreases jobs.size
-  claim load(jobs.filter(job => span % job.period == 0), offsets, frame % span)
-    <= load(jobs, offsets, frame)
-
-  if jobs.last() is some(job) {
-    folded_load(jobs[..jobs.size - 1], span, offsets, frame)
-    prove if span % job.period == 0 { frame % span % job.period == frame % job.period }
   }
 }
 
@@ -119,6 +99,8 @@ proof fn frame_weighs(scale: Scale, jobs: [Job], offsets: [Int], frame: Int, tim
   if jobs.last() is some(job) {
     share = job.share(job.offset_in(offsets), frame)
     frame_weighs(scale, jobs[..jobs.size - 1], offsets, frame, time - share)
+
+    // Splitting a time never adds to its weight. Any new scale has to keep to this.
     prove weight(scale, time - share) + weight(scale, share) <= weight(scale, time)
   }
 }
