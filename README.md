@@ -1,12 +1,13 @@
 # cyclic
 
-Checks a cyclic executive's frame table, and runs it on recorded or simulated task timings. When a frame overruns, the frames after it shed their optional tasks until the schedule has recovered. Critical tasks are never shed.
+Plans and checks a cyclic executive's frame table, and runs it on recorded or simulated task timings. When a frame overruns, the frames after it shed their optional tasks until the schedule has recovered. Critical tasks are never shed.
 
     stet build -o tmp/cyclic
 
     tmp/cyclic check examples/kiln.schedule
     tmp/cyclic replay examples/kiln.schedule examples/kiln.trace --fast
     tmp/cyclic simulate examples/kiln.schedule --frames 20 --spike-every 10 --spike-up-to 25ms --seed 7
+    tmp/cyclic plan examples/pump.draft
 
 The report has a line for each frame, and then a summary. `--fast` jumps over the *quiet* frames, which start on time and don't overrun. The second command prints:
 
@@ -27,7 +28,7 @@ The report has a line for each frame, and then a summary. `--fast` jumps over th
 
 No task is interrupted and no frame is dropped, so after an overrun the next frame starts late. A critical task that then finishes after its period has ended by the clock is counted as `late`.
 
-The exit code is 0 for a complete report, even one with overruns. It's 1 for a refused table, a "not ok" from `check` or a mistake in a file, 2 for a wrong option or a file that can't be read, and 3 if output was lost.
+The exit code is 0 for a complete report, even one with overruns. It's 1 for a refused table, a "not ok" from `check`, a `plan` that fails or a mistake in a file, 2 for a wrong option or a file that can't be read, and 3 if output was lost.
 
 ## A schedule file
 
@@ -41,13 +42,36 @@ The exit code is 0 for a complete report, even one with overruns. It's 1 for a r
     frame sense pid log                  # a line for each minor frame, with its tasks in order
     frame sense log
 
-Times are in `us`, `ms` or `s`, and come to whole microseconds. A period is a whole number of minor frames, and divides the major frame. Every command refuses a table unless each frame's critical budgets fit, and each critical task is listed exactly once in each of its periods.
+Times are in `us`, `ms` or `s`, and come to whole microseconds. A period is a whole number of minor frames, and divides the major frame. An optional task may have one too, as in `task log optional 3ms every 20ms`, though it's still shed and is never counted late. `check`, `replay` and `simulate` refuse a table unless each frame's critical budgets fit, and each task that has a period is listed exactly once in each.
 
 `check` prints how full each frame is, and then an "ok" line. If an optional task's budget can make a critical task late, though no task exceeds its own, it prints a line for each such task instead, in the order that they're declared:
 
     not ok: a can finish 17ms past its period when minor frame 0 uses its budgets
 
 That's the most by which the task can be late, and the frame that starts on time and begins the overruns. `replay` and `simulate` still run such a table, so that you can see what it does. The worst case may need the frames before that one to be quicker than their budgets, which takes a trace.
+
+## Planning
+
+`plan` prints a schedule file with its frames filled in. Give it a file with all of its `frame` lines, or none. The tasks that they list are *kept* just where they are, and every other task is *placed*, in the same frame of each of its periods. An optional task with no period is placed once in the major frame. In every frame, all the budgets together have to fit.
+
+- **Turns.** Tasks whose period is one minor frame choose first, and then the rest. In each group, the largest budget divided by period goes first, and ties go as declared.
+- **Choices.** A task prefers the choice whose fullest frame is least full, and then the earliest. It takes the first of those that leaves a way to place all the rest.
+- **Within a frame.** Placed critical tasks go just after the last kept critical one, or else first. Placed optional tasks go last.
+- **The file** is printed as it was written, with LF endings, and only a frame line that gains a task is rewritten. Send it to another file, since a shell empties the one after `>` before it's read.
+
+If there's no plan, nothing is printed on standard output. Mistakes and broken periods are reported as `check` reports them. After those, it's the first of these that applies:
+
+| Message | Meaning |
+|-|-|
+| too many frames | There are more than 100,000 minor frames. |
+| minor frame 2 is already overfull | That's the lowest frame that its kept tasks overfill. |
+| the tasks need 45ms of each 40ms major frame | Their total is too much. |
+| no room for pid at even spacing | That's the first task, in turn, that can't be placed however the earlier ones choose. |
+| gave up | The search reached its limit, so a table may or may not exist. |
+
+**The limit** is 2,000,000,000 steps, where a step is about one look at one frame or task. That takes two or three seconds, and a file gets the same answer on any machine. No steps are used if each task's first choice fits.
+
+In random trials at two-thirds full, 30 tasks in 20 frames were always settled at once. So were 200 tasks in 1,000 frames, unless many had long budgets: where dozens each took a third of a frame or more, some mixes often gave up. Writing the longest tasks into the frames by hand leaves it less to search.
 
 ## Timings
 
@@ -57,11 +81,11 @@ On the **simulated clock**, each task takes its budget. With `--spike-every N`, 
 
 ## What's proved
 
-These hold for every table and all timings, from the point where the files have been read. src/rules.stet says what a frame and a run have to do, in the terms that the claims use.
+These hold for every table and all timings, from the point where the files have been read. src/rules.stet says what a frame and a run have to do, and src/plan_rules.stet what a plan has to, in the terms that the claims use.
 
 **The check**
 
-- A table is accepted for running exactly when its critical budgets fit their frames and each critical task is listed once in each of its periods.
+- A table is accepted for running exactly when its critical budgets fit their frames and each task that has a period is listed once in each.
 - `check` passes such a table exactly when no critical task can be late in any run, however long, in which no task exceeds its budget.
 - Otherwise each task that can be late is given a "not ok" line, and no other is. Some run within the budgets makes it late by just the time given, through overruns that began in the frame given. None makes it later, or as late from a lower frame.
 
@@ -83,17 +107,26 @@ These hold for every table and all timings, from the point where the files have 
 - The counts of runs, sheds and late finishes that the summary is given are exact for each task.
 - When `simulate` gets to its summary, it has run just as many frames as `--frames` asked for.
 
-The proofs stop where the writer of the report, or of `check`'s verdict, is called, so they say nothing of the text that's printed. They're about calls that return, and don't rule out a panic.
+**A plan**
+
+- It has the file's own tasks and frame lengths, and every task is in some frame.
+- In each frame, all the budgets together fit. So no frame overruns, and no task is late, in a run where none exceeds its budget.
+- Each frame has just the kept tasks that it had, in the same order. If the file lists every task, as a plan does, its frames stay as they are.
+- There's "no room" only if every way of spacing the placed tasks evenly overfills some frame. That the right task is named is only tested, and so is that the search settles ordinary work and doesn't give up.
+
+The proofs stop where the writer of the report, of `check`'s verdict or of the planned file is called, so they say nothing of the text that's printed. They're about calls that return, and don't rule out a panic.
 
 ## What's only tested
 
 - Reading the two kinds of file, and matching a trace's times to its tasks.
 - Where the simulated spikes fall, how long they are, and that each one reaches the loop.
 - The report's text and its printing, including the frame numbers in a `nothing overran` line.
+- Which table `plan` picks, that its placed tasks are evenly spaced, their order in a frame, and its failures other than "no room".
+- That `plan` prints the rest of the file as written, and that planning its output gives the same text.
 - The warnings, the reasons given for refusing a table, `check`'s overview, the text and order of its "not ok" lines, the options and the exit codes.
 
-Whole reports of `replay` and `simulate`, in both modes, are compared with those of a separate model, src/model.tests. Its tables, traces and options are generated, with minor frames from a microsecond up to thousands of years. The files are also tried with comments, blank lines and each kind of line ending. For `simulate`, the model is given the spikes that the plain report shows, and those are checked against the options. `check`'s verdict is compared with the worst of the model's runs.
+Whole reports of `replay` and `simulate`, in both modes, are compared with those of a separate model, src/model.tests. Its tables, traces and options are generated, with minor frames from a microsecond up to thousands of years. The files are also tried with comments, blank lines and each kind of line ending. For `simulate`, the model is given the spikes that the plain report shows, and those are checked against the options. `check`'s verdict is compared with the worst of the model's runs. `plan`'s output and failures are compared with those of src/plan_model.tests, which tries every choice, on small generated files.
 
 ## What's checked at run time
 
-Indexes and overflow, wherever they aren't proved safe, and that the loop is never asked to run to a frame that's already over. A failed check is a bug, and ends the program with exit code 101.
+Indexes and overflow, wherever they aren't proved safe, and that the loop is never asked to run to a frame that's already over. Before `plan` prints anything, it checks that each period is kept, and that the text reads back as the table that it planned. A failed check is a bug, and ends the program with exit code 101.

@@ -183,6 +183,6 @@ pub fn Obstacle.describe(self, draft: Draft) -> Text {
       + "{micros.text(i128(draft.minor) * draft.frame_count)} major frame"
     :no_room(id) => "no room for {draft.tasks[id].name} at even spacing"
     :gave_up(steps) =>
-      "gave up after {steps.with_commas()} steps of searching, " + "so a table may or may not exist"
+      "gave up after {steps.with_commas()} steps of searching, so a table may or may not exist"
   }
 }

@@ -27,6 +27,9 @@ printf 'minor 1s\nmajor 1s\ntask o optional 2s\ntask a critical 1s every 1s\nfra
 expect_exit 1 "$PROGRAM" check late
 expect_text out 'not ok: a can finish 2s past its period'
 
+expect_exit 0 "$PROGRAM" plan "$examples/pump.draft"
+expect_text out 'frame flow pump vent'
+
 expect_exit 2 "$PROGRAM" check missing
 expect_text err 'no such file or folder'
 
@@ -48,4 +51,5 @@ if [ -w /dev/full ]; then
 
   # Nor is it blamed on the table.
   expect_exit 3 sh -c '"$@" > /dev/full' sh "$PROGRAM" check late
+  expect_exit 3 sh -c '"$@" > /dev/full' sh "$PROGRAM" plan "$examples/pump.draft"
 fi
