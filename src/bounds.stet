@@ -52,6 +52,25 @@ spec fn latest_finish(table: Table, frame: Int, at: Int) -> Bound {
   latest_end(table, position, latest_start(table, frame), listed[..at + 1], period_end)
 }
 
+// The time that `check` gives for a task, or 0 if it has no "not ok" line.
+pub spec fn stated_lateness(table: Table, id: Int) -> Int {
+  worst_before(table, id, 2 * table.frames.size, 0)
+}
+
+// The most that a task can be late by before position `at` of a run's nth frame.
+spec fn worst_before(table: Table, id: Int, frame: Int, at: Int) -> Int {
+  decreases (frame, at)
+
+  if at > 0 {
+    before = worst_before(table, id, frame, at - 1)
+    if listed_in(table, frame).get(at - 1) != id { return before }
+    return max(before, latest_finish(table, frame, at - 1).by)
+  }
+
+  if frame <= 0 { return 0 }
+  worst_before(table, id, frame - 1, listed_in(table, frame - 1).size)
+}
+
 // Whether `worst` allows for each of a frame's first `count` tasks.
 spec fn covers(table: Table, worst: [Lateness], frame: Int, count: Int) -> Bool {
   every at, id in listed_in(table, frame) {

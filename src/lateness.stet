@@ -35,6 +35,7 @@ pub spec fn can_happen(table: Table, id: Int, worst: Lateness) -> Bool {
 // Returns the most by which each task can finish past its period, by its id.
 pub fn worst_lateness(schedule: Schedule) -> List<Lateness> {
   claim result.size == schedule.table.tasks.size
+  claim every id, worst in result { worst.by == stated_lateness(schedule.table, id) }
 
   // No run within the budgets makes a task any later, or just as late from a lower frame.
   claim every id, worst in result { is_never_worse(schedule.table, id, worst) }

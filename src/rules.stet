@@ -1,7 +1,8 @@
 // What a frame and a run have to do, written as plainly as it can be. Only claims use this, so none
 // of it is built. It shares no code with the dispatcher that it judges.
+import ./lateness { stated_lateness }
 import ./micros { Micros }
-import ./schedule { Table, TaskId }
+import ./schedule { Table, Task, TaskId }
 import ./timings { Timings }
 
 // A frame that's about to run. `delay` is how late it starts, and task `id` would take `took[id]`.
@@ -16,6 +17,28 @@ pub spec fn listed_in(table: Table, frame: Int) -> [TaskId] {
 pub spec fn times_listed(table: Table, id: TaskId, frames: Int) -> Int {
   if frames <= 0 { return 0 }
   times_listed(table, id, frames - 1) + listed_in(table, frames - 1).count_of(id)
+}
+
+// The most that an optional task in a late frame may cause a critical one to be late by. That's
+// nothing, or else less than its "not ok" line says, so that the line's frame stays right too.
+pub spec fn tolerance(table: Table, id: Int) -> Int { max(stated_lateness(table, id) - 1, 0) }
+
+// Whether a critical task would be later than that, if a frame's tasks from position `at` on began
+// at `clock`, and from then on only critical tasks ran, each for its budget. `clock` is measured
+// from when the frame is due. This looks as far as the end of the second major frame.
+pub spec fn is_too_late(table: Table, frame: Int, at: Int, clock: Int) -> Bool {
+  decreases (2 * table.frames.size - frame, listed_in(table, frame).size - at)
+
+  if frame >= 2 * table.frames.size { return false }
+  id = listed_in(table, frame).get(at)
+    else return is_too_late(table, frame + 1, 0, clock - table.minor)
+
+  some(Task { budget, kind: :critical(period), .. }) =
+    table.tasks.get(id) else return is_too_late(table, frame, at + 1, clock)
+
+  period_end = (period - frame % table.frames.size % period) * table.minor
+  clock + budget > period_end + tolerance(table, id)
+    or is_too_late(table, frame, at + 1, clock + budget)
 }
 
 pub spec fn is_shed(table: Table, id: Int, is_late: Bool) -> Bool {
