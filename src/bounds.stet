@@ -118,14 +118,8 @@ proof fn finish_is_bounded(table: Table, finish: Finish, id: Int) {
   )
 
   frame = finish.earlier.size
-  listed = listed_in(table, frame)
   start_is_bounded(table, finish.earlier)
-  work_is_bounded(table, listed[..finish.at + 1], finish.took)
-  if table.tasks[id].kind is :critical(period) {
-    period_ends(table, frame, period)
-    prove work(table, listed[..finish.at + 1], finish.took, false)
-      <= work(table, listed, finish.took, false)
-  }
+  if table.tasks[id].kind is :critical(period) { period_ends(table, frame, period) }
 }
 
 proof fn start_is_bounded(table: Table, run: [List<Micros>]) {
@@ -140,15 +134,6 @@ proof fn start_is_bounded(table: Table, run: [List<Micros>]) {
   )
 
   if run.last() is some(took) { start_is_bounded(table, run[..run.size - 1]) }
-}
-
-proof fn work_is_bounded(table: Table, tasks: [TaskId], took: [Micros]) {
-  require every id in tasks {
-    id < table.tasks.size and (took.get(id) else 0) <= table.tasks[id].budget
-  }
-
-  claim work(table, tasks, took, false) <= full_budget(table, tasks)
-  claim work(table, tasks, took, true) <= critical_budget(table, tasks)
 }
 
 // A period's end, as the rules give it and as measured from when the frame is due.

@@ -1,15 +1,17 @@
 // The executive. It runs one minor frame at a time, and no frame is ever dropped or cut short.
 //
-// A frame *overruns* if it ends after its deadline. The next one then starts late, and sheds its
-// optional tasks. The schedule has *recovered* once a frame ends by its deadline again.
+// A frame *overruns* if it ends after its deadline. The next one then starts late, and sheds the
+// optional tasks that it has no time for. The schedule has *recovered* once a frame ends by its
+// deadline again.
 part fast
 
+import ./leeway { Leeway }
 import ./listings { count_listings }
 import ./micros { Micros, Total }
 import ./periods { is_once_per_period, listed_once_per_period }
 import ./rules {
-  Start, State, is_quiet_at, is_shed, listed_in, next_state, past_period, state_at, times_late,
-  times_listed, times_taken, work,
+  Progress, Start, State, is_quiet_at, is_shed, listed_in, next_state, past_period, progress,
+  state_at, times_late, times_listed, times_shed, times_taken,
 }
 import ./schedule { Count, Schedule, Table, TaskId, critical_budget, full_budget, is_overbooked }
 import ./timings { Timings }
@@ -21,6 +23,7 @@ pub spec data Runs { by_task: List<Int> }
 
 pub type Dispatcher {
   pub readonly schedule: Schedule,
+  leeway: Leeway,
   pub readonly frame: Count = 0,     // The next frame to run, counted from the start of the run.
   pub readonly lateness: Total = 0,  // How far the previous frame overran.
   pub readonly cause: Count = 0,     // The frame that began the latest series of overruns.
@@ -28,9 +31,15 @@ pub type Dispatcher {
   pub readonly worst_overrun: Total = 0,
   pub readonly tallies: List<Tally>,  // One for each task.
 
+  // Whether a task has exceeded its budget in a series of overruns that's still going on.
+  has_exceeded: Bool = false,
+
   // Only proofs keep this count, since keeping it for real would slow down each of the fast jumps.
   pub readonly runs: ProofOnly<Runs>,
 } where tallies.size == schedule.table.tasks.size
+  claim @leeway.is_for(@schedule.table)
+  claim if @lateness == 0 { not @has_exceeded }
+
   // No frame has been dropped: each time that a task was listed, it either ran or was shed.
   claim @runs.by_task.size == @tallies.size and every id, tally in @tallies {
     @runs.by_task[id] + tally.shed == times_listed(@schedule.table, id, @frame)
@@ -63,13 +72,19 @@ pub fn Dispatcher.new(take schedule: Schedule) -> Dispatcher {
   claim every tally in result.tallies { tally == Tally { shed: 0, late: 0 } }
 
   tallies = List.filled(schedule.table.tasks.size, Tally {})
-  Dispatcher { schedule, tallies, runs: proof_only(Runs { by_task: tallies.map(_ => 0) }) }
+  Dispatcher {
+    schedule,
+    leeway: Leeway(schedule),
+    tallies,
+    runs: proof_only(Runs { by_task: tallies.map(_ => 0) }),
+  }
 }
 
 pub spec fn Dispatcher.state(self) -> State {
   State {
     frame: @frame,
     lateness: @lateness,
+    has_exceeded: @has_exceeded,
     cause: @cause,
     overruns: @overruns,
     worst_overrun: @worst_overrun,
@@ -107,20 +122,24 @@ pub fn Dispatcher.dispatch(edit self, timings: Timings, edit outcomes: [Outcome]
   spec listed = listed_in(table, old @frame)
   spec took = times_taken(table, timings, old @frame)
   spec was_late = old @lateness > 0
-  spec start = Start { frame: old @frame, delay: old @lateness, took }
+  spec start = Start {
+    frame: old @frame,
+    delay: old @lateness,
+    has_exceeded: old @has_exceeded,
+    took,
+  }
 
   // Frames follow each other, with none left out.
   claim @frame == old @frame + 1 and @schedule == old @schedule
   claim result == Frame { number: old @frame, started_late: old @lateness, overrun: @lateness }
 
-  // Each listed task runs, in order, unless it's optional and the previous frame overran.
+  // Each listed task runs, in order, unless the rules say that it's shed.
   claim every at, id in listed {
-    outcomes[at].task == id
-      and (outcomes[at].fate is :shed) == (was_late and table.tasks[id].kind is :optional(_))
+    outcomes[at].task == id and (outcomes[at].fate is :shed) == is_shed(table, start, at)
   }
 
   // An overrun is always detected, and measured exactly.
-  claim @lateness == max(old @lateness + work(table, listed, took, was_late) - table.minor, 0)
+  claim @lateness == max(progress(table, start, listed.size).clock - table.minor, 0)
   claim @overruns == old @overruns + Int(@lateness > 0)
   claim @worst_overrun == max(old @worst_overrun, @lateness)
   claim @cause == if @lateness > 0 and not was_late { old @frame } else { old @cause }
@@ -141,9 +160,7 @@ pub fn Dispatcher.dispatch(edit self, timings: Timings, edit outcomes: [Outcome]
   }
 
   claim every id, tally in @tallies {
-    tally.shed
-      == (old @tallies)[id].shed
-        + if is_shed(table, id, was_late) { listed.count_of(id) } else { 0 }
+    tally.shed == (old @tallies)[id].shed + times_shed(table, start, id, listed.size)
   }
 
   claim every id, tally in @tallies {
@@ -153,9 +170,9 @@ pub fn Dispatcher.dispatch(edit self, timings: Timings, edit outcomes: [Outcome]
   // Together, those make one step of a run.
   claim @state() == next_state(table, (old self).state(), took)
 
-  // However long the optional tasks would take, a late frame wins back all of its spare time if
-  // its critical tasks keep to their budgets. Those fit, so it never falls further behind.
-  claim if was_late and keeps_critical_budgets(table, listed, took) {
+  // A late frame recovers, or wins back all of its spare time, if the tasks that run keep to their
+  // budgets and no critical one waits for an optional one. So it doesn't fall further behind.
+  claim if was_late and is_orderly(table, start) {
     @lateness <= max(old @lateness - (table.minor - critical_budget(table, listed)), 0)
       and @lateness <= old @lateness
   }
@@ -179,10 +196,12 @@ pub fn Dispatcher.dispatch(edit self, timings: Timings, edit outcomes: [Outcome]
 
   started_late = @lateness
   var clock: i128 = started_late  // The time since this frame was due to start.
-  tasks = @schedule.table.tasks_in(@frame)
+  var has_exceeded = @has_exceeded
+  position = @frame % @schedule.table.frames.size
+  tasks = @schedule.table.frames[position]
   times = timings.in_frame(@schedule, @frame)
   for at, id in tasks {
-    invariant clock == started_late + work(table, listed[..at], took, was_late)
+    invariant Progress { clock, has_exceeded } == progress(table, start, at)
     invariant every done in 0..at {
       if outcomes[done].fate is :ran(time, past) {
         time == took[listed[done]] and past == past_period(table, start, done)
@@ -192,7 +211,8 @@ pub fn Dispatcher.dispatch(edit self, timings: Timings, edit outcomes: [Outcome]
     invariant @runs.by_task.size == @tallies.size and every task, runs in @runs.by_task {
       runs
         == (old @runs).by_task[task]
-          + if is_shed(table, task, was_late) { 0 } else { listed[..at].count_of(task) }
+          + listed[..at].count_of(task)
+          - times_shed(table, start, task, at)
     }
 
     invariant every task, runs in @runs.by_task {
@@ -202,20 +222,28 @@ pub fn Dispatcher.dispatch(edit self, timings: Timings, edit outcomes: [Outcome]
     }
 
     invariant every task, tally in @tallies {
-      tally.shed
-        == (old @tallies)[task].shed
-          + if is_shed(table, task, was_late) { listed[..at].count_of(task) } else { 0 }
+      tally.shed == (old @tallies)[task].shed + times_shed(table, start, task, at)
     }
 
     invariant every task, tally in @tallies {
       tally.late == (old @tallies)[task].late + times_late(table, start, task, at)
     }
 
-    if started_late > 0 and @schedule.table.tasks[id].kind is :optional(_) {
+    budget = @schedule.budgets[id]
+    must_shed = if started_late > 0 and @schedule.table.tasks[id].kind is :optional(_) {
+      // `check` promises nothing once a budget has been exceeded, so then the task only has to fit.
+      is_held_back = not has_exceeded and not @leeway.allows(position, at, clock + budget)
+      clock + budget > @schedule.table.minor or is_held_back
+    } else {
+      false
+    }
+
+    if must_shed {
       @tallies[id].shed += 1
       outcomes[at] = Outcome { task: id, fate: :shed }
     } else {
       clock += times[id]
+      if times[id] > budget { has_exceeded = true }
       @runs = proof_only(Runs { by_task: @runs.by_task.with_item_at(id, @runs.by_task[id] + 1) })
       late_by = time_past_period(@schedule.table, id, @frame, clock)
       prove late_by == past_period(table, start, at)
@@ -225,6 +253,7 @@ pub fn Dispatcher.dispatch(edit self, timings: Timings, edit outcomes: [Outcome]
   }
 
   @lateness = max(clock - @schedule.table.minor, 0)
+  @has_exceeded = @lateness > 0 and has_exceeded
   if @lateness > 0 {
     if started_late == 0 { @cause = @frame }
     @overruns += 1
@@ -243,10 +272,14 @@ pub fn Dispatcher.dispatch(edit self, timings: Timings, edit outcomes: [Outcome]
   Frame { number: @frame - 1, started_late, overrun: @lateness }
 }
 
-pub spec fn keeps_critical_budgets(table: Table, tasks: [TaskId], took: [Micros]) -> Bool {
-  every id in tasks {
-    if table.tasks.get(id) is some(task) and task.kind is :critical(_) {
-      (took.get(id) else 0) <= task.budget
+// Whether the tasks that run keep to their budgets, and no critical budget comes after an optional
+// task that runs.
+spec fn is_orderly(table: Table, start: Start) -> Bool {
+  listed = listed_in(table, start.frame)
+  every at, id in listed {
+    if not is_shed(table, start, at) {
+      (start.took.get(id) else 0) <= table.tasks[id].budget
+        and (table.tasks[id].kind is :critical(_) or critical_budget(table, listed[at + 1..]) == 0)
     }
   }
 }

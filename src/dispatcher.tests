@@ -27,11 +27,12 @@ test "a frame that ends just on its deadline hasn't overrun" {
   expect dispatcher.overruns == 0
 }
 
-test "the smallest overrun sheds the next frame's optional work, and then it comes back" {
+test "the smallest overrun sheds the optional work that doesn't fit, and then it comes back" {
+  (sense, log) = each((6999, Fate.ran(3000, 0)), (7000, Fate.shed))
   var dispatcher = example()
   expect not dispatcher.run([4001, 2000, 4000]).has(:shed)
   expect dispatcher.lateness == 1
-  expect dispatcher.run([3000, 2000, 0]) == [:ran(2000, 0), :shed]
+  expect dispatcher.run([3000, sense, 0]) == [:ran(sense, 0), log]
   expect dispatcher.lateness == 0
   expect not dispatcher.run([3000, 2000, 4000]).has(:shed)
 }
@@ -42,13 +43,14 @@ test "a long overrun delays the critical tasks, but each of them still runs" {
     == [:ran(19_000, 0), :ran(2000, 11_000), :ran(4000, 5000)]
   expect dispatcher.run([3000, 2000, 4000]) == [:ran(2000, 7000), :shed]
 
-  // pid ends after this frame's deadline, but its period has another frame to go.
-  expect dispatcher.run([3000, 1000, 4000]) == [:shed, :ran(1000, 0), :ran(4000, 0)]
-  expect dispatcher.run([3000, 2000, 4000]) == [:ran(2000, 0), :shed]
+  // log just fits, so it runs although sense has to wait for it. pid ends after this frame's
+  // deadline, but its period has another frame to go.
+  expect dispatcher.run([3000, 1000, 4000]) == [:ran(3000, 0), :ran(1000, 1000), :ran(4000, 0)]
+  expect dispatcher.run([3000, 2000, 4000]) == [:ran(2000, 0), :ran(3000, 0)]
   expect dispatcher.lateness == 0 and dispatcher.cause == 0
   expect dispatcher.overruns == 3 and dispatcher.worst_overrun == 15_000
-  expect dispatcher.tallies == [Tally { shed: 3 }, Tally { late: 2 }, Tally { late: 1 }]
-  expect dispatcher.times_ran() == [1, 4, 2]
+  expect dispatcher.tallies == [Tally { shed: 1 }, Tally { late: 3 }, Tally { late: 1 }]
+  expect dispatcher.times_ran() == [3, 4, 2]
 }
 
 test "a critical task runs once in each period of a run that never recovers" {

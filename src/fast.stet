@@ -98,12 +98,14 @@ proof fn quiet_frames_only_run(state: Dispatcher, timings: Timings, end: Int) {
     before = state_at(table, state.state(), timings, end - 1)
     listed = listed_in(table, end - 1)
     took = times_taken(table, timings, end - 1)
-    prove work(table, listed, took, false) == full_budget(table, listed)
     prove full_budget(table, listed) <= table.minor
-    start = Start { frame: end - 1, delay: 0, took }
-    prove every at in 0..listed.size { past_period(table, start, at) == 0 } by {
-      prove work(table, listed[..at + 1], took, false) <= work(table, listed, took, false)
+    start = before.start(took)
+    prove every count in 0..listed.size + 1 {
+      progress(table, start, count)
+        == Progress { clock: full_budget(table, listed[..count]), has_exceeded: false }
     }
+
+    prove every at in 0..listed.size { past_period(table, start, at) == 0 }
 
     after = next_state(table, before, took)
     prove after.ran == runs_by(state, end).by_task

@@ -6,8 +6,7 @@ part bounds, witnesses
 
 import ./micros { Micros, Total }
 import ./rules {
-  Finish, Start, is_always_in_time, is_never_late, keeps_budgets, listed_in, past_period,
-  state_after, work,
+  Finish, is_always_in_time, is_never_late, keeps_budgets, listed_in, past_period, state_after,
 }
 import ./schedule { Schedule, Table, TaskId, critical_budget, full_budget, is_sound }
 

@@ -193,23 +193,212 @@ test "an optional task has to keep a period that it's given" with scenarios {
   })
 }
 
-test "an optional task that has a period is still shed, and is never late" with scenarios {
+test "an optional task that has a period is shed like any other, and is never late" with scenarios {
   stdout = """
     frame 0 at 0us: ran sense 2ms, log 11ms; overran by 3ms
-    frame 1 at 10ms: started 3ms late; ran sense 2ms; shed log because frame 0 overran; recovered
+    frame 1 at 10ms: started 3ms late; ran sense 2ms, log 4ms; recovered
     frame 2 at 20ms: ran sense 2ms, log 4ms
 
     3 frames, 1 overrun, the worst by 3ms, recovered
     task   kind      ran  shed  late
     sense  critical    3     0     0
-    log    optional    2     1     0
+    log    optional    3     0     0
 
     """
   with_tool(() => {
     tasks = "task sense critical 2ms every 10ms\ntask log optional 4ms every 10ms"
     write_file("s", "minor 10ms\nmajor 20ms\n{tasks}\nframe sense log\nframe sense log\n")
     expect run_command("replay s -", input: "0 log=11ms\n2\n") == CommandResult { stdout }
+
+    later = run_command("replay s -", input: "0 log=13ms\n2\n").stdout
+    expect later.contains("started 5ms late; ran sense 2ms; shed log because frame 0 overran;")
+    expect later.ends_with("log    optional    2     1     0\n")
   })
+}
+
+// Expects a whole report, and no warning but those that check gives.
+fn expect_report(schedule: Str, report: Str, command: Str, input: Str = "") {
+  with_tool(() => {
+    write_file("s", schedule)
+    expect run_command(command, input)
+      == CommandResult { stdout: "{report}\n", stderr: run_command("check s").stderr }
+  })
+}
+
+test "a late frame runs an optional task that fits" with scenarios {
+  schedule = """
+    minor 10ms
+    major 20ms
+    task a critical 6ms every 10ms
+    task o optional 6ms
+    task p optional 1ms
+    frame a o
+    frame a p
+    """
+  report = """
+    frame 0 at 0us: ran a 6ms, o 6ms; overran by 2ms
+    frame 1 at 10ms: started 2ms late; ran a 6ms, p 1ms; recovered
+    frame 2 at 20ms: ran a 6ms, o 6ms; overran by 2ms
+    frame 3 at 30ms: started 2ms late; ran a 6ms, p 1ms; recovered
+
+    4 frames, 2 overruns, the worst by 2ms, recovered
+    task  kind      ran  shed  late
+    a     critical    4     0     0
+    o     optional    2     0     0
+    p     optional    2     0     0
+    """
+  expect_report(schedule, report, "simulate s --frames 4")
+}
+
+test "an exact fit runs, and a microsecond more is shed" with scenarios {
+  schedule = """
+    minor 10ms
+    major 10ms
+    task sense critical 2ms every 10ms
+    task log optional 4ms
+    frame sense log
+    """
+  report = """
+    frame 0 at 0us: ran sense 2ms, log 12ms; overran by 4ms
+    frame 1 at 10ms: started 4ms late; ran sense 2ms, log 4ms; recovered
+    frame 2 at 20ms: ran sense 2ms, log 4ms
+    frame 3 at 30ms: ran sense 2ms, log 12.001ms; overran by 4.001ms
+    frame 4 at 40ms: started 4.001ms late; ran sense 2ms; shed log because frame 3 overran; recovered
+    frame 5 at 50ms: ran sense 2ms, log 4ms
+
+    6 frames, 2 overruns, the worst by 4.001ms, recovered
+    task   kind      ran  shed  late
+    sense  critical    6     0     0
+    log    optional    5     1     0
+    """
+  expect_report(schedule, report, "replay s -", "0 log=12ms\n3 log=12.001ms\n5\n")
+}
+
+test "the tasks after a shed one still get their turns" with scenarios {
+  schedule = """
+    minor 10ms
+    major 10ms
+    task a critical 2ms every 10ms
+    task big optional 5ms
+    task small optional 2ms
+    task tiny optional 1ms
+    frame a big small tiny
+    """
+  report = """
+    frame 0 at 0us: ran a 6ms, big 5ms, small 2ms, tiny 1ms; overran by 4ms
+    frame 1 at 10ms: started 4ms late; ran a 2ms, small 2ms, tiny 1ms; shed big because frame 0 overran; recovered
+    frame 2 at 20ms: ran a 4ms, big 5ms, small 2ms, tiny 1ms; overran by 2ms
+    frame 3 at 30ms: started 2ms late; ran a 2ms, big 5ms, tiny 1ms; shed small because frame 2 overran; recovered
+
+    4 frames, 2 overruns, the worst by 4ms, recovered
+    task   kind      ran  shed  late
+    a      critical    4     0     0
+    big    optional    3     1     0
+    small  optional    3     1     0
+    tiny   optional    4     0     0
+    """
+  expect_report(schedule, report, "replay s -", "0 a=6ms\n2 a=4ms\n3\n")
+}
+
+test "a task is judged by its budget, and the earlier ones by what they took" with scenarios {
+  schedule = """
+    minor 10ms
+    major 10ms
+    task a critical 4ms every 10ms
+    task o optional 4ms
+    frame a o
+    """
+  report = """
+    frame 0 at 0us: ran a 4ms, o 9ms; overran by 3ms
+    frame 1 at 10ms: started 3ms late; ran a 2ms, o 1ms; recovered
+    frame 2 at 20ms: ran a 4ms, o 9ms; overran by 3ms
+    frame 3 at 30ms: started 3ms late; ran a 4ms; shed o because frame 2 overran; recovered
+
+    4 frames, 2 overruns, the worst by 3ms, recovered
+    task  kind      ran  shed  late
+    a     critical    4     0     0
+    o     optional    3     1     0
+    """
+  expect_report(schedule, report, "replay s -", "0 o=9ms\n1 a=2ms o=1ms\n2 o=9ms\n3 o=1ms\n")
+}
+
+test "an overrun by a task that was let in doesn't break the series" with scenarios {
+  schedule = """
+    minor 10ms
+    major 10ms
+    task a critical 2ms every 10ms
+    task o optional 3ms every 10ms
+    frame a o
+    """
+  report = """
+    frames 0-1: nothing overran
+    frame 2 at 20ms: ran a 2ms, o 10ms; overran by 2ms
+    frame 3 at 30ms: started 2ms late; ran a 2ms, o 12ms; overran by 6ms
+    frame 4 at 40ms: started 6ms late; ran a 2ms; shed o because frame 2 overran; recovered
+    frames 5-7: nothing overran
+
+    8 frames, 2 overruns, the worst by 6ms, recovered
+    task  kind      ran  shed  late
+    a     critical    8     0     0
+    o     optional    7     1     0
+    """
+  expect_report(schedule, report, "replay s - --fast", "2 o=10ms\n3 o=12ms\n7\n")
+}
+
+test "the fast mode prints a late frame that sheds nothing" with scenarios {
+  schedule = """
+    minor 10ms
+    major 10ms
+    task o optional 1ms
+    task a critical 2ms every 10ms
+    frame o a
+    """
+  report = """
+    frame 0 at 0us: ran o 1ms, a 11ms (2ms past its period); overran by 2ms
+    frame 1 at 10ms: started 2ms late; ran o 1ms, a 2ms; recovered
+    frames 2-3: nothing overran
+
+    4 frames, 1 overrun, the worst by 2ms, recovered
+    task  kind      ran  shed  late
+    o     optional    4     0     0
+    a     critical    4     0     1
+    """
+  expect_report(schedule, report, "replay s - --fast", "0 a=11ms\n3\n")
+}
+
+test "check passes a table whose late frame has time for all of its tasks" with scenarios {
+  tasks = "task a critical 6ms every 10ms\ntask o optional 6ms\ntask p optional 1ms"
+  output = """
+        0       6ms       6ms  a o
+        1       6ms       1ms  a p
+    ok: 2 minor frames of 10ms. The critical budgets fit, and each critical task is listed once in each period.
+    """
+  expect_check("major 20ms\n{tasks}\nframe a o\nframe a p", 0, output)
+}
+
+test "a task that fits is held back if it would break check's ok" with scenarios {
+  schedule = """
+    minor 10ms
+    major 20ms
+    task a critical 6ms every 10ms
+    task o optional 6ms
+    task p optional 3ms
+    task q optional 1ms
+    frame a o
+    frame p q a
+    """
+  report = """
+    frame 0 at 0us: ran a 6ms, o 6ms; overran by 2ms
+    frame 1 at 10ms: started 2ms late; ran q 1ms, a 6ms; shed p because frame 0 overran; recovered
+
+    2 frames, 1 overrun, the worst by 2ms, recovered
+    task  kind      ran  shed  late
+    a     critical    2     0     0
+    o     optional    1     0     0
+    p     optional    0     1     0
+    q     optional    1     0     0
+    """
+  expect_report(schedule, report, "simulate s --frames 2")
 }
 
 test "a mistake in a schedule file is placed, and its control characters are escaped"

@@ -129,20 +129,62 @@ pub fn unaligned(report: Str) -> Text {
   report.lines().map(line => line.words().list().join(" ")).join("\n")
 }
 
+// Returns a task's deadline in one of a run's frames, if it's critical.
+fn Case.period_end(self, id: Int, frame: Int) -> i128? {
+  if not @tasks[id].is_critical { return none }
+  period = @tasks[id].period else panic("a critical task has a period")
+  i128((frame + 1).round_up(period)) * @minor
+}
+
+// Whether a late frame runs its optional task at position `at`, if its turn comes at `now`.
+// `stated` is what check says of each task, and it only has to stay true if no budget was exceeded.
+fn Case.has_time_for(
+  self,
+  frame: Int,
+  at: Int,
+  now: i128,
+  has_exceeded: Bool,
+  stated: [Worst],
+) -> Bool {
+  listed = @frames[frame % @frames.size]
+  var clock = now + @tasks[listed[at]].budget
+  if clock > i128(frame + 1) * @minor { return false }
+  if has_exceeded { return true }
+
+  // Play out the critical budgets alone, until they recover or have gone round many times.
+  for later in frame..frame + 6 * @frames.size {
+    for id in if later == frame { listed[at + 1..] } else { @frames[later % @frames.size][..] } {
+      deadline = @period_end(id, later) else continue
+      clock += @tasks[id].budget
+      if clock > deadline and clock - deadline >= stated[id].by { return false }
+    }
+
+    if clock <= i128(later + 1) * @minor { break }
+  }
+
+  true
+}
+
 pub fn Case.model_report(self, is_fast: Bool) -> Text {
   minor = i128(@minor)
   var tasks = copy @tasks, lines = List<Text>(), overruns = List<i128>()
-  var now = i128(0), cause = 0, quiet_since: Int? = none
+  var now = i128(0), cause = 0, has_exceeded = false, quiet_since: Int? = none
+  stated = @model_worst()
   for frame in 0..@length {
     due = frame * minor
     now = max(now, due)
     delay = now - due
-    if delay == 0 { cause = frame }
+    if delay == 0 {
+      cause = frame
+      has_exceeded = false
+    }
 
     var ran = List<Text>(), shed = List<Text>()
-    for id in @frames[frame % @frames.size] {
+    for at, id in @frames[frame % @frames.size] {
       edit task = tasks[id]
-      if delay > 0 and not task.is_critical {
+      if delay > 0
+          and not task.is_critical
+          and not @has_time_for(frame, at, now, has_exceeded, stated) {
         task.shed += 1
         shed.push(task.name)
         continue
@@ -150,13 +192,9 @@ pub fn Case.model_report(self, is_fast: Bool) -> Text {
 
       took = @recorded.get((frame, id)) else task.budget
       now += took
+      if took > task.budget { has_exceeded = true }
       task.ran += 1
-      past = if task.is_critical and task.period is some(period) {
-        now - (frame + 1).round_up(period) * minor
-      } else {
-        0
-      }
-
+      past = if @period_end(id, frame) is some(deadline) { now - deadline } else { 0 }
       task.late += Int(past > 0)
       ran.push(
         "{task.name} {shown(took)}" + if past > 0 { " ({shown(past)} past its period)" } else { "" }
@@ -208,20 +246,25 @@ pub fn Case.model_report(self, is_fast: Bool) -> Text {
 // How late a task was at worst, and the minor frame that began those overruns.
 pub data Worst { by: i128 = 0, cause: Int = 0 }
 
-// Each task's worst in a run where, for each frame in turn, task `id` takes `took(frame, id)`.
-pub fn Case.worst_in_run(self, frames: Int, took: fn(Int, Int) -> Int) -> List<Worst> {
+// Each task's worst in a run where, for each frame in turn, task `id` takes `took(frame, id)`,
+// which is within its budget. A late frame asks `has_time(frame, at, now)` of each optional task.
+fn Case.worst_with(
+  self,
+  frames: Int,
+  took: fn(Int, Int) -> Int,
+  has_time: fn(Int, Int, i128) -> Bool,
+) -> List<Worst> {
   minor = i128(@minor)
   var worst = List.filled(@tasks.size, Worst {}), now = i128(0), cause = 0
   for frame in 0..frames {
     now = max(now, frame * minor)
     is_late = now > frame * minor
     if not is_late { cause = frame % @frames.size }
-    for id in @frames[frame % @frames.size] {
-      if is_late and not @tasks[id].is_critical { continue }
+    for at, id in @frames[frame % @frames.size] {
+      if is_late and not @tasks[id].is_critical and not has_time(frame, at, now) { continue }
       now += took(frame, id)
-      if not @tasks[id].is_critical { continue }
-      period = @tasks[id].period else panic("a critical task has a period")
-      past = now - (frame + 1).round_up(period) * minor
+      deadline = @period_end(id, frame) else continue
+      past = now - deadline
       if (past, -cause) > (worst[id].by, -worst[id].cause) { worst[id] = Worst { by: past, cause } }
     }
   }
@@ -229,23 +272,33 @@ pub fn Case.worst_in_run(self, frames: Int, took: fn(Int, Int) -> Int) -> List<W
   worst
 }
 
-// Returns check's "not ok" lines. For each minor frame, it tries a long run in which tasks take no
-// time before that frame, and their budgets from then on.
-pub fn Case.model_not_ok_lines(self) -> List<Text> {
-  var lines = List<Text>()
+pub fn Case.worst_in_run(self, frames: Int, took: fn(Int, Int) -> Int) -> List<Worst> {
+  stated = @model_worst()
+  @worst_with(frames, took, (frame, at, now) => @has_time_for(frame, at, now, false, stated))
+}
+
+// Returns what check says of each task. For each minor frame, it tries a long run in which tasks
+// take no time before that frame, and their budgets from then on. Late frames run nothing optional.
+fn Case.model_worst(self) -> List<Worst> {
   runs = List.filled_by(@frames.size, first => {
-    @worst_in_run(6 * @frames.size, (frame, id) => if frame < first {
-      0
-    } else {
-      @tasks[id].budget
-    })
+    @worst_with(
+      6 * @frames.size,
+      (frame, id) => if frame < first { 0 } else { @tasks[id].budget },
+      (_, _, _) => false,
+    )
   })
 
-  for id, task in @tasks {
-    worst = runs.map(run => run[id]).min_by(each => (-each.by, each.cause)) else panic("a frame")
+  List.filled_by(@tasks.size, id => {
+    runs.map(run => run[id]).min_by(each => (-each.by, each.cause)) else panic("a frame")
+  })
+}
+
+pub fn Case.model_not_ok_lines(self) -> List<Text> {
+  var lines = List<Text>()
+  for id, worst in @model_worst() {
     if worst.by == 0 { continue }
     lines.push(
-      "not ok: {task.name} can finish {shown(worst.by)} past its period "
+      "not ok: {@tasks[id].name} can finish {shown(worst.by)} past its period "
         + "when minor frame {worst.cause} uses its budgets"
     )
   }

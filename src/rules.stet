@@ -6,7 +6,8 @@ import ./schedule { Table, Task, TaskId }
 import ./timings { Timings }
 
 // A frame that's about to run. `delay` is how late it starts, and task `id` would take `took[id]`.
-pub spec data Start { frame: Int, delay: Int, took: List<Micros> }
+// `has_exceeded` says whether a task has exceeded its budget in the overruns that delayed it.
+pub spec data Start { frame: Int, delay: Int, has_exceeded: Bool, took: List<Micros> }
 
 // The major frame repeats forever.
 pub spec fn listed_in(table: Table, frame: Int) -> [TaskId] {
@@ -41,13 +42,43 @@ pub spec fn is_too_late(table: Table, frame: Int, at: Int, clock: Int) -> Bool {
     or is_too_late(table, frame, at + 1, clock + budget)
 }
 
-pub spec fn is_shed(table: Table, id: Int, is_late: Bool) -> Bool {
-  is_late and table.tasks.get(id)?.kind is some(:optional(_))
+// How far a frame has got. `clock` is the time since it was due to start.
+pub spec data Progress { clock: Int, has_exceeded: Bool }
+
+// Whether the frame's task at position `at` is shed, if the frame has got that far by its turn.
+pub spec fn sheds(table: Table, start: Start, at: Int, before: Progress) -> Bool {
+  id = listed_in(table, start.frame).get(at) else return false
+  some(Task { budget, kind: :optional(_), .. }) = table.tasks.get(id) else return false
+  end = before.clock + budget
+  is_held_back =
+    not before.has_exceeded and is_too_late(table, start.frame % table.frames.size, at + 1, end)
+  start.delay > 0 and (end > table.minor or is_held_back)
 }
 
-// The time that a frame's tasks take, or just its critical ones if it started late.
-pub spec fn work(table: Table, tasks: [TaskId], took: [Micros], is_late: Bool) -> Int {
-  tasks.sum(id => if is_shed(table, id, is_late) { 0 } else { took.get(id) else 0 })
+// How far the frame has got once its first `count` tasks have had their turns.
+pub spec fn progress(table: Table, start: Start, count: Int) -> Progress {
+  if count <= 0 {
+    return Progress { clock: start.delay, has_exceeded: start.has_exceeded }
+  }
+
+  before = progress(table, start, count - 1)
+  id = listed_in(table, start.frame).get(count - 1) else return before
+  if sheds(table, start, count - 1, before) { return before }
+  took = start.took.get(id) else 0
+  Progress {
+    clock: before.clock + took,
+    has_exceeded: before.has_exceeded or took > table.tasks[id].budget,
+  }
+}
+
+pub spec fn is_shed(table: Table, start: Start, at: Int) -> Bool {
+  sheds(table, start, at, progress(table, start, at))
+}
+
+// How often a task is shed, among the first `count` that the frame lists.
+pub spec fn times_shed(table: Table, start: Start, id: Int, count: Int) -> Int {
+  listed = listed_in(table, start.frame)
+  range_list(0, count).count(at => listed.get(at) == id and is_shed(table, start, at))
 }
 
 // How long after the end of its period the frame's task at position `at` finishes, by the clock.
@@ -56,8 +87,7 @@ pub spec fn past_period(table: Table, start: Start, at: Int) -> Int {
   listed = listed_in(table, start.frame)
   id = listed.get(at) else return 0
   some(:critical(period)) = table.tasks.get(id)?.kind else return 0
-  begins = start.frame * table.minor + start.delay
-  finish = begins + work(table, listed[..at + 1], start.took, start.delay > 0)
+  finish = start.frame * table.minor + progress(table, start, at + 1).clock
   max(finish - (start.frame / period + 1) * period * table.minor, 0)
 }
 
@@ -71,6 +101,7 @@ pub spec fn times_late(table: Table, start: Start, id: Int, count: Int) -> Int {
 pub spec data State {
   frame: Int,
   lateness: Int,
+  has_exceeded: Bool,
   cause: Int,
   overruns: Int,
   worst_overrun: Int,
@@ -79,24 +110,26 @@ pub spec data State {
   late: List<Int>,
 }
 
+pub spec fn State.start(self, took: [Micros]) -> Start {
+  Start { frame: @frame, delay: @lateness, has_exceeded: @has_exceeded, took }
+}
+
 // The state after one more frame, in which task `id` would take `took[id]`.
 pub spec fn next_state(table: Table, state: State, took: [Micros]) -> State {
   listed = listed_in(table, state.frame)
   is_late = state.lateness > 0
-  start = Start { frame: state.frame, delay: state.lateness, took }
-  overrun = max(state.lateness + work(table, listed, took, is_late) - table.minor, 0)
+  start = state.start(took)
+  end = progress(table, start, listed.size)
+  overrun = max(end.clock - table.minor, 0)
   State {
     frame: state.frame + 1,
     lateness: overrun,
+    has_exceeded: overrun > 0 and end.has_exceeded,
     cause: if overrun > 0 and not is_late { state.frame } else { state.cause },
     overruns: state.overruns + Int(overrun > 0),
     worst_overrun: max(state.worst_overrun, overrun),
-    ran: plus(state.ran, id => if is_shed(table, id, is_late) { 0 } else { times_in(listed, id) }),
-    shed: plus(state.shed, id => if is_shed(table, id, is_late) {
-      times_in(listed, id)
-    } else {
-      0
-    }),
+    ran: plus(state.ran, id => times_in(listed, id) - times_shed(table, start, id, listed.size)),
+    shed: plus(state.shed, id => times_shed(table, start, id, listed.size)),
     late: plus(state.late, id => times_late(table, start, id, listed.size)),
   }
 }
@@ -150,6 +183,7 @@ pub spec fn state_after(table: Table, run: [List<Micros>]) -> State {
   State {
     frame: 0,
     lateness: 0,
+    has_exceeded: false,
     cause: 0,
     overruns: 0,
     worst_overrun: 0,
@@ -175,8 +209,7 @@ pub spec fn Finish.is_within_budgets(self, table: Table, id: Int) -> Bool {
 }
 
 pub spec fn Finish.late_by(self, table: Table) -> Int {
-  delay = state_after(table, @earlier).lateness
-  past_period(table, Start { frame: @earlier.size, delay, took: @took }, @at)
+  past_period(table, state_after(table, @earlier).start(@took), @at)
 }
 
 // For a finish that's late, the minor frame that started on time and began the overruns.

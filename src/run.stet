@@ -1,9 +1,7 @@
 // A run of a schedule, which prints its report as it goes.
 import ./dispatcher { Dispatcher, Outcome, outcome_buffer, skip_quiet_frames }
 import ./report
-import ./rules {
-  Start, is_quiet_at, is_shed, listed_in, past_period, resumes, state_at, times_taken,
-}
+import ./rules { is_quiet_at, is_shed, listed_in, past_period, resumes, state_at, times_taken }
 import ./schedule { Count, Schedule }
 import ./timings { Timings }
 
@@ -63,11 +61,11 @@ pub fn Run.advance<E>(edit self, stretch: Timings, print: fn([u8]) fails E) {
   // The report is given that frame's own tasks: which were shed, and the times of the others.
   claim before report.write_frame(_, _, frame, outcomes) {
     took = times_taken(table, stretch, frame.number)
-    began = Start { frame: frame.number, delay: frame.started_late, took }
+    began = state_at(table, start, stretch, frame.number).start(took)
     every at, id in listed_in(table, frame.number) {
       outcomes[at].task == id and match outcomes[at].fate {
-        :shed => is_shed(table, id, frame.started_late > 0)
-        :ran(time, late_by) => not is_shed(table, id, frame.started_late > 0)
+        :shed => is_shed(table, began, at)
+        :ran(time, late_by) => not is_shed(table, began, at)
           and time == took[id]
           and late_by == past_period(table, began, at)
       }

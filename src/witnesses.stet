@@ -50,8 +50,6 @@ proof fn bound_is_reached(table: Table, frame: Int, at: Int, found: Lateness) {
     idle_run_is_on_time(table, frame)
     slowest_run_is_latest(table, frame)
     period_ends(table, frame, period)
-    work_at_budgets(table, tasks)
-    work_at_budgets(table, listed)
     prove critical_budget(table, tasks) <= critical_budget(table, listed) <= table.minor
 
     // This is the finish that `can_happen` asks for.
@@ -79,14 +77,7 @@ proof fn slowest_run_is_latest(table: Table, frames: Int) {
 
   if frames > 0 {
     last = frames - 1
-    listed = listed_in(table, last)
     slowest_run_is_latest(table, last)
     idle_run_is_on_time(table, last)
-    work_at_budgets(table, listed)
   }
-}
-
-proof fn work_at_budgets(table: Table, tasks: [TaskId]) {
-  claim work(table, tasks, budgets(table), false) == full_budget(table, tasks)
-  claim work(table, tasks, budgets(table), true) == critical_budget(table, tasks)
 }
