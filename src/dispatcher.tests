@@ -53,6 +53,51 @@ test "a long overrun delays the critical tasks, but each of them still runs" {
   expect dispatcher.times_ran() == [3, 4, 2]
 }
 
+// Runs the second frame of a table of 10us frames, after a first whose tasks took `took`.
+fn second_frame(table: Str, took: [Micros]) -> List<Fate> {
+  var dispatcher = Dispatcher(Schedule(schedule_file.parse("minor 10us\n{table}")))
+  _ = dispatcher.run(took)
+  dispatcher.run(dispatcher.schedule.budgets)
+}
+
+// This first frame overruns by 2us at its budgets.
+const overbooked = "task a critical 6us every 10us\ntask o optional 6us\nframe a o"
+
+test "a task runs ahead of a critical one that then ends just as its period does" {
+  table = "major 20us\n{overbooked}\ntask p optional 2us\nframe p a"
+  expect second_frame(table, [6, 6, 2]) == [:ran(2, 0), :ran(6, 0)]
+}
+
+test "a task is held back only if no budget was exceeded" {
+  table = "major 20us\n{overbooked}\ntask p optional 3us\nframe p a"
+  expect second_frame(table, [6, 6, 3]) == [:shed, :ran(6, 0)]
+  expect second_frame(table, [5, 7, 3]) == [:ran(3, 0), :ran(6, 1)]
+}
+
+test "an exceeded budget is forgotten once the schedule has recovered" {
+  table = "minor 10us\nmajor 20us\n{overbooked}\ntask p optional 3us\nframe p a"
+  var dispatcher = Dispatcher(Schedule(schedule_file.parse(table)))
+  _ = dispatcher.run([6, 7, 3])
+  expect dispatcher.run([1, 6, 3]) == [:ran(3, 0), :ran(1, 0)]
+  _ = dispatcher.run([6, 6, 3])
+  expect dispatcher.run([6, 6, 3]) == [:shed, :ran(6, 0)]
+}
+
+test "a task may make its frame overrun, unless a later frame's critical task would be late" {
+  (budget, fate) = each((3, Fate.ran(3, 0)), (4, Fate.shed))
+  table = """
+    major 30us
+    task o optional 12us
+    task p optional {budget}us
+    task a critical 7us every 30us
+    task b critical 8us every 30us
+    frame o
+    frame p a
+    frame b
+    """
+  expect second_frame(table, [12, budget, 7, 8]) == [fate, :ran(7, 0)]
+}
+
 test "a critical task runs once in each period of a run that never recovers" {
   table = schedule_file.parse("""
     minor 1ms

@@ -61,6 +61,30 @@ pub fn any_overbooked_case() -> Case {
   case
 }
 
+// A run in which no task exceeds its budget. The critical budgets take up much of each frame, and
+// an optional task may come before them, so late frames often have to hold one back.
+pub fn any_tight_case(length: Int) -> Case {
+  var case = any_case(0)
+  while case.tasks.count(task => task.is_critical) < 2 or case.tasks.size < 4 { case = any_case(0) }
+  for edit task in case.tasks {
+    task.budget = if task.is_critical {
+      case.minor / 3 - any_time(case.minor, 1)
+    } else {
+      any_time(case.minor, sim.one_of([4, 8]))
+    }
+  }
+
+  for frame in 0..length {
+    for id in case.frames[frame % case.frames.size] {
+      if Sim.below(8) == 0 {
+        case.recorded[(frame, id)] = Sim.below(case.tasks[id].budget + 1)
+      }
+    }
+  }
+
+  Case { ..case, length }
+}
+
 // From a microsecond to the longest that six frames can be, and around each change of unit.
 fn any_minor() -> Int {
   if Sim.below(4) == 0 { return 1 + Sim.below(3_000_000) }

@@ -1,5 +1,7 @@
 // Compares whole reports with the model's.
-import ./model { Case, any_case, unaligned }
+import ./lateness { worst_lateness }
+import ./micros
+import ./model { Case, any_case, any_tight_case, unaligned }
 import ./schedule_file
 import ./trace
 
@@ -21,6 +23,23 @@ fn real_report(case: Case, is_fast: Bool) -> Text {
 test "both modes print what a simple model does" (length: Length, is_fast: Bool) {
   case = any_case(length)
   expect unaligned(real_report(case, is_fast)) == case.model_report(is_fast)
+}
+
+test "tasks are held back just where the model holds them back" (is_fast: Bool) {
+  case = any_tight_case(40)
+  expect unaligned(real_report(case, is_fast)) == case.model_report(is_fast)
+}
+
+// This one doesn't depend on what the model sheds.
+test "within the budgets, no task is later than check says" (is_fast: Bool) {
+  case = any_tight_case(40)
+  stated = worst_lateness(Schedule(schedule_file.parse(case.schedule_text())))
+  words = real_report(case, is_fast).words().list()
+  for at, word in words {
+    late_by = word.strip_prefix("(") else continue
+    id = case.tasks.find_where(task => task.name == words[at - 2]) else panic("a task is named")
+    expect micros.parse(late_by) is some(time) and time <= stated[id].by
+  }
 }
 
 data Lost {}
