@@ -82,6 +82,7 @@ spec fn covers(table: Table, worst: [Lateness], frame: Int, count: Int) -> Bool 
 
 proof fn covers_every_run(table: Table, worst: [Lateness]) {
   require is_sound(table), worst.size == table.tasks.size
+  require every id, lateness in worst { lateness.by == stated_lateness(table, id) }
   require every frame in 0..2 * table.frames.size {
     covers(table, worst, frame, listed_in(table, frame).size)
   }
@@ -110,30 +111,51 @@ proof fn covers_every_run(table: Table, worst: [Lateness]) {
   }
 }
 
+// A finish is within the bound, or else comes after an optional task that was safe to run.
 proof fn finish_is_bounded(table: Table, finish: Finish, id: Int) {
   require is_sound(table), finish.is_within_budgets(table, id)
-  claim is_no_worse(
-    Bound { by: finish.late_by(table), cause: finish.cause(table) },
-    latest_finish(table, finish.earlier.size, finish.at),
-  )
+  claim finish.late_by(table) <= tolerance(table, id)
+    or is_no_worse(
+      Bound { by: finish.late_by(table), cause: finish.cause(table) },
+      latest_finish(table, finish.earlier.size, finish.at),
+    )
 
   frame = finish.earlier.size
+  listed = listed_in(table, frame)
+  start = state_after(table, finish.earlier).start(finish.took)
   start_is_bounded(table, finish.earlier)
-  if table.tasks[id].kind is :critical(period) { period_ends(table, frame, period) }
+  if table.tasks[id].kind is :critical(period) {
+    period_ends(table, frame, period)
+    progress_is_bounded(table, start, finish.at)
+    progress_is_bounded(table, start, finish.at + 1)
+    clock_never_goes_back(table, start, finish.at + 1, listed.size)
+    prove listed_in(table, frame % table.frames.size) == listed
+    if start.delay > 0 { late_frame_stays_safe(table, start, finish.at) }
+  }
 }
 
 proof fn start_is_bounded(table: Table, run: [List<Micros>]) {
   spec state = state_after(table, run)
 
-  require every frame, took in run { keeps_budgets(table, frame, took) }
+  require is_sound(table), every frame, took in run { keeps_budgets(table, frame, took) }
   decreases run.size
 
-  claim is_no_worse(
-    Bound { by: state.lateness, cause: state.cause % table.frames.size },
-    latest_start(table, run.size),
-  )
+  claim not state.has_exceeded
+  claim not is_too_late(table, run.size % table.frames.size, 0, state.lateness)
+    or is_no_worse(
+      Bound { by: state.lateness, cause: state.cause % table.frames.size },
+      latest_start(table, run.size),
+    )
 
-  if run.last() is some(took) { start_is_bounded(table, run[..run.size - 1]) }
+  if run.last() is some(took) {
+    earlier = run[..run.size - 1]
+    start = state_after(table, earlier).start(took)
+    count = listed_in(table, earlier.size).size
+    start_is_bounded(table, earlier)
+    progress_is_bounded(table, start, count)
+    if start.delay > 0 { late_frame_stays_safe(table, start, count) }
+    next_frame_is_safe(table, earlier.size, progress(table, start, count).clock)
+  }
 }
 
 // A period's end, as the rules give it and as measured from when the frame is due.
@@ -193,21 +215,32 @@ pub proof fn fitting_table_is_never_late(table: Table) {
       } by {
         frame = finish.earlier.size
         listed = listed_in(table, frame)
-        finish_is_bounded(table, finish, id)
-        fitting_frames_start_on_time(table, frame)
-        prove critical_budget(table, listed[..finish.at + 1])
-          <= full_budget(table, listed[..finish.at + 1])
-          <= full_budget(table, listed)
+        fitting_frames_start_on_time(table, finish.earlier)
+        progress_is_bounded(
+          table,
+          state_after(table, finish.earlier).start(finish.took),
+          finish.at + 1,
+        )
+        prove full_budget(table, listed[..finish.at + 1]) <= full_budget(table, listed)
+        if table.tasks[id].kind is :critical(period) { period_ends(table, frame, period) }
       }
     }
   }
 }
 
-proof fn fitting_frames_start_on_time(table: Table, frame: Int) {
-  require is_sound(table),
-    every listed in table.frames { full_budget(table, listed) <= table.minor }
-  decreases frame
-  claim latest_start(table, frame).by == 0
+proof fn fitting_frames_start_on_time(table: Table, run: [List<Micros>]) {
+  require every listed in table.frames { full_budget(table, listed) <= table.minor }
+  require every frame, took in run { keeps_budgets(table, frame, took) }
+  decreases run.size
+  claim state_after(table, run).lateness == 0
 
-  if frame > 0 { fitting_frames_start_on_time(table, frame - 1) }
+  if run.last() is some(took) {
+    earlier = run[..run.size - 1]
+    fitting_frames_start_on_time(table, earlier)
+    progress_is_bounded(
+      table,
+      state_after(table, earlier).start(took),
+      listed_in(table, earlier.size).size,
+    )
+  }
 }

@@ -5,7 +5,10 @@
 // deadline again.
 part fast
 
-import ./leeway { Leeway }
+import ./frame_time {
+  fitting_frame_loses_nothing, is_orderly, on_time_frame_takes_budgets, orderly_frame_catches_up,
+}
+import ./leeway { Leeway, latest_clock_is_exact }
 import ./listings { count_listings }
 import ./micros { Micros, Total }
 import ./periods { is_once_per_period, listed_once_per_period }
@@ -230,6 +233,7 @@ pub fn Dispatcher.dispatch(edit self, timings: Timings, edit outcomes: [Outcome]
     }
 
     budget = @schedule.budgets[id]
+    proof latest_clock_is_exact(table, position, at + 1, clock + budget)
     must_shed = if started_late > 0 and @schedule.table.tasks[id].kind is :optional(_) {
       // `check` promises nothing once a budget has been exceeded, so then the task only has to fit.
       is_held_back = not has_exceeded and not @leeway.allows(position, at, clock + budget)
@@ -262,6 +266,9 @@ pub fn Dispatcher.dispatch(edit self, timings: Timings, edit outcomes: [Outcome]
 
   @frame += 1
   proof listed_once_per_period(table, @frame)
+  proof on_time_frame_takes_budgets(table, start, listed.size)
+  proof orderly_frame_catches_up(table, start, listed.size)
+  proof fitting_frame_loses_nothing(table, start)
 
   // Comparing the lists one at a time keeps the proof quick.
   spec expected = next_state(table, (old self).state(), took)
@@ -270,18 +277,6 @@ pub fn Dispatcher.dispatch(edit self, timings: Timings, edit outcomes: [Outcome]
   prove @tallies.map(tally => tally.late) == expected.late
 
   Frame { number: @frame - 1, started_late, overrun: @lateness }
-}
-
-// Whether the tasks that run keep to their budgets, and no critical budget comes after an optional
-// task that runs.
-spec fn is_orderly(table: Table, start: Start) -> Bool {
-  listed = listed_in(table, start.frame)
-  every at, id in listed {
-    if not is_shed(table, start, at) {
-      (start.took.get(id) else 0) <= table.tasks[id].budget
-        and (table.tasks[id].kind is :critical(_) or critical_budget(table, listed[at + 1..]) == 0)
-    }
-  }
 }
 
 // How long after the end of its period a task finished, or 0 if it was in time or optional.

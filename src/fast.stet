@@ -99,15 +99,11 @@ proof fn quiet_frames_only_run(state: Dispatcher, timings: Timings, end: Int) {
     listed = listed_in(table, end - 1)
     took = times_taken(table, timings, end - 1)
     prove full_budget(table, listed) <= table.minor
-    start = before.start(took)
-    prove every count in 0..listed.size + 1 {
-      progress(table, start, count)
-        == Progress { clock: full_budget(table, listed[..count]), has_exceeded: false }
-    }
-
-    prove every at in 0..listed.size { past_period(table, start, at) == 0 }
+    fitting_frame_loses_nothing(table, before.start(took))
 
     after = next_state(table, before, took)
+    prove every id, runs in after.ran { runs == before.ran[id] + listed.count_of(id) }
+
     prove after.ran == runs_by(state, end).by_task
     prove after.shed == before.shed
     prove after.late == before.late

@@ -1,12 +1,15 @@
 // How late each critical task can be, in any run where no task exceeds its budget.
 //
 // The worst begins with a frame that starts on time and uses its full budgets. The frames after it
-// shed their optional tasks, and each wins back the time that its critical budgets leave spare.
-part bounds, witnesses
+// shed their optional tasks, and each wins back the time that its critical budgets leave spare. A
+// late frame runs an optional task only if that can't lead to anything as bad.
+part bounds, holding, witnesses
 
+import ./frame_time { clock_never_goes_back, on_time_frame_takes_budgets, progress_is_bounded }
 import ./micros { Micros, Total }
 import ./rules {
-  Finish, is_always_in_time, is_never_late, keeps_budgets, listed_in, past_period, state_after,
+  Finish, Start, is_always_in_time, is_too_late, progress, tolerance, is_never_late, keeps_budgets,
+  listed_in, past_period, state_after,
 }
 import ./schedule { Schedule, Table, TaskId, critical_budget, full_budget, is_sound }
 
@@ -51,6 +54,7 @@ pub fn worst_lateness(schedule: Schedule) -> List<Lateness> {
   for number in 0..2 * table.frames.size {
     invariant worst.size == table.tasks.size
     invariant every task, each in worst { each.by == 0 or can_happen(table, task, each) }
+    invariant every task, each in worst { each.by == worst_before(table, task, number, 0) }
     invariant as_bound(delay) == latest_start(table, number)
     invariant every earlier in 0..number {
       covers(table, worst, earlier, listed_in(table, earlier).size)
@@ -61,6 +65,7 @@ pub fn worst_lateness(schedule: Schedule) -> List<Lateness> {
     for at, id in table.frames[position] {
       invariant worst.size == table.tasks.size
       invariant every task, each in worst { each.by == 0 or can_happen(table, task, each) }
+      invariant every task, each in worst { each.by == worst_before(table, task, number, at) }
       invariant full == full_budget(table, table.frames[position][..at])
       invariant critical == critical_budget(table, table.frames[position][..at])
       invariant every earlier in 0..number {

@@ -3,6 +3,11 @@ part of lateness
 
 spec fn budgets(table: Table) -> List<Micros> { table.tasks.map(task => task.budget) }
 
+// With these times, it makes no difference which optional tasks are shed.
+spec fn critical_budgets(table: Table) -> List<Micros> {
+  table.tasks.map(task => if task.kind is :critical(_) { task.budget } else { Micros(0) })
+}
+
 // A run in which no task takes any time.
 spec fn idle_run(table: Table, frames: Int) -> [List<Micros>] {
   claim result.size == max(frames, 0)
@@ -13,7 +18,7 @@ spec fn idle_run(table: Table, frames: Int) -> [List<Micros>] {
 }
 
 // A run that leaves the next frame as late as it can be. It's idle until the frame that's to blame,
-// and from there on each task takes its budget.
+// in which each task takes its budget. From there on, only the critical tasks take any time.
 spec fn slowest_run(table: Table, frames: Int) -> [List<Micros>] {
   claim result.size == max(frames, 0)
   claim every frame, took in result { keeps_budgets(table, frame, took) }
@@ -22,7 +27,11 @@ spec fn slowest_run(table: Table, frames: Int) -> [List<Micros>] {
   last = frames - 1
   is_fresh =
     begins_in(table, last, latest_start(table, frames), listed_in(table, last), table.minor)
-  (if is_fresh { idle_run(table, last) } else { slowest_run(table, last) }) + [budgets(table)]
+  if is_fresh {
+    idle_run(table, last) + [budgets(table)]
+  } else {
+    slowest_run(table, last) + [critical_budgets(table)]
+  }
 }
 
 // Whether a bound comes of this frame's starting on time, and not of a delay that it was left.
@@ -45,11 +54,14 @@ proof fn bound_is_reached(table: Table, frame: Int, at: Int, found: Lateness) {
     period_end = (period - frame % table.frames.size % period) * table.minor
     is_fresh = begins_in(table, frame, as_bound(found), tasks, period_end)
     earlier = if is_fresh { idle_run(table, frame) } else { slowest_run(table, frame) }
-    finish = Finish { earlier, took: budgets(table), at }
+    took = if is_fresh { budgets(table) } else { critical_budgets(table) }
+    finish = Finish { earlier, took, at }
 
     idle_run_is_on_time(table, frame)
     slowest_run_is_latest(table, frame)
     period_ends(table, frame, period)
+    progress_at_budgets(table, state_after(table, earlier).start(took), at + 1)
+    progress_at_budgets(table, state_after(table, earlier).start(took), listed.size)
     prove critical_budget(table, tasks) <= critical_budget(table, listed) <= table.minor
 
     // This is the finish that `can_happen` asks for.
@@ -62,7 +74,11 @@ proof fn idle_run_is_on_time(table: Table, frames: Int) {
   decreases frames
   claim state_after(table, idle_run(table, frames)).lateness == 0
 
-  if frames > 0 { idle_run_is_on_time(table, frames - 1) }
+  if frames > 0 {
+    idle_run_is_on_time(table, frames - 1)
+    start = state_after(table, idle_run(table, frames - 1)).start(table.tasks.map(_ => Micros(0)))
+    progress_at_budgets(table, start, listed_in(table, frames - 1).size)
+  }
 }
 
 proof fn slowest_run_is_latest(table: Table, frames: Int) {
@@ -79,5 +95,36 @@ proof fn slowest_run_is_latest(table: Table, frames: Int) {
     last = frames - 1
     slowest_run_is_latest(table, last)
     idle_run_is_on_time(table, last)
+    count = listed_in(table, last).size
+    progress_at_budgets(
+      table,
+      state_after(table, idle_run(table, last)).start(budgets(table)),
+      count,
+    )
+    progress_at_budgets(
+      table,
+      state_after(table, slowest_run(table, last)).start(critical_budgets(table)),
+      count,
+    )
   }
+}
+
+proof fn progress_at_budgets(table: Table, start: Start, count: Int) {
+  spec listed = listed_in(table, start.frame)
+  spec spent = progress(table, start, count).clock - start.delay
+
+  require 0 <= count <= listed.size
+  decreases count
+
+  claim if start.took == table.tasks.map(_ => Micros(0)) { spent == 0 }
+  claim if start.took == critical_budgets(table) {
+    spent == critical_budget(table, listed[..count])
+  }
+
+  claim if start.took == budgets(table) and start.delay == 0 {
+    spent == full_budget(table, listed[..count])
+  }
+
+  on_time_frame_takes_budgets(table, start, count)
+  if count > 0 { progress_at_budgets(table, start, count - 1) }
 }

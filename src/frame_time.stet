@@ -1,0 +1,91 @@
+// What the rules say of the time that one frame takes.
+import ./rules {
+  Start, is_shed, keeps_budgets, listed_in, past_period, progress, times_late, times_shed,
+}
+import ./schedule { Table, critical_budget, full_budget }
+
+pub proof fn progress_is_bounded(table: Table, start: Start, count: Int) {
+  spec listed = listed_in(table, start.frame)
+  spec reached = progress(table, start, count)
+
+  require keeps_budgets(table, start.frame, start.took), 0 <= count <= listed.size
+  decreases count
+
+  claim reached.has_exceeded == start.has_exceeded
+  claim reached.clock <= start.delay + full_budget(table, listed[..count])
+
+  if count > 0 { progress_is_bounded(table, start, count - 1) }
+}
+
+pub proof fn clock_never_goes_back(table: Table, start: Start, first: Int, last: Int) {
+  require 0 <= first <= last
+  decreases last
+  claim progress(table, start, first).clock <= progress(table, start, last).clock
+
+  if first < last { clock_never_goes_back(table, start, first, last - 1) }
+}
+
+pub proof fn on_time_frame_takes_budgets(table: Table, start: Start, count: Int) {
+  spec listed = listed_in(table, start.frame)
+
+  require 0 <= count <= listed.size
+  decreases count
+
+  claim if start.delay == 0 and start.took == table.tasks.map(task => task.budget) {
+    progress(table, start, count).clock == full_budget(table, listed[..count])
+  }
+
+  if count > 0 { on_time_frame_takes_budgets(table, start, count - 1) }
+}
+
+// Whether the tasks that run keep to their budgets, and no critical budget comes after an optional
+// task that runs.
+pub spec fn is_orderly(table: Table, start: Start) -> Bool {
+  listed = listed_in(table, start.frame)
+  every at, id in listed {
+    if not is_shed(table, start, at) {
+      (start.took.get(id) else 0) <= table.tasks[id].budget
+        and (table.tasks[id].kind is :critical(_) or critical_budget(table, listed[at + 1..]) == 0)
+    }
+  }
+}
+
+// Either only critical tasks have run, or the last optional one ended inside the frame.
+pub proof fn orderly_frame_catches_up(table: Table, start: Start, count: Int) {
+  spec listed = listed_in(table, start.frame)
+  spec clock = progress(table, start, count).clock
+
+  require 0 <= count <= listed.size
+  decreases count
+
+  claim if start.delay > 0 and is_orderly(table, start) {
+    clock <= start.delay + critical_budget(table, listed[..count])
+      or (clock <= table.minor and critical_budget(table, listed[count..]) == 0)
+  }
+
+  if count > 0 { orderly_frame_catches_up(table, start, count - 1) }
+}
+
+pub proof fn fitting_frame_loses_nothing(table: Table, start: Start) {
+  spec listed = listed_in(table, start.frame)
+  spec fits = start.delay == 0
+    and keeps_budgets(table, start.frame, start.took)
+    and full_budget(table, listed) <= table.minor
+
+  require start.frame >= 0
+
+  claim if fits {
+    progress(table, start, listed.size).clock <= table.minor and every id in 0..table.tasks.size {
+      times_shed(table, start, id, listed.size) == 0
+        and times_late(table, start, id, listed.size) == 0
+    }
+  }
+
+  if fits {
+    progress_is_bounded(table, start, listed.size)
+    prove every at in 0..listed.size { not is_shed(table, start, at) }
+    prove every at in 0..listed.size { past_period(table, start, at) == 0 } by {
+      clock_never_goes_back(table, start, at + 1, listed.size)
+    }
+  }
+}
