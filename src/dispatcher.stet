@@ -8,7 +8,7 @@ part fast
 import ./frame_time {
   fitting_frame_loses_nothing, is_orderly, on_time_frame_takes_budgets, orderly_frame_catches_up,
 }
-import ./leeway { Leeway, latest_clock_is_exact }
+import ./leeway { Leeway, latest_clock_is_exact, work_that_fits_is_in_time }
 import ./listings { count_listings }
 import ./micros { Micros, Total }
 import ./periods { is_once_per_period, listed_once_per_period }
@@ -141,6 +141,24 @@ pub fn Dispatcher.dispatch(edit self, timings: Timings, edit outcomes: [Outcome]
     outcomes[at].task == id and (outcomes[at].fate is :shed) == is_shed(table, start, at)
   }
 
+  // Whatever the rules say, a frame that starts on time runs all of its tasks.
+  claim if not was_late {
+    every at in 0..listed.size { outcomes[at].fate is :ran(_, _) }
+  }
+
+  // A late frame never starts an optional task whose budget doesn't fit in the time that's left.
+  // Nor does it shed one if there's time for both that and the critical budgets after it.
+  claim if was_late {
+    every at, id in listed {
+      left = table.minor - start.delay - time_used(outcomes[..at])
+      task = table.tasks[id]
+      match outcomes[at].fate {
+        :ran(_, _) => task.kind is :critical(_) or task.budget <= left
+        :shed => task.budget + critical_budget(table, listed[at + 1..]) > left
+      }
+    }
+  }
+
   // An overrun is always detected, and measured exactly.
   claim @lateness == max(progress(table, start, listed.size).clock - table.minor, 0)
   claim @overruns == old @overruns + Int(@lateness > 0)
@@ -269,6 +287,28 @@ pub fn Dispatcher.dispatch(edit self, timings: Timings, edit outcomes: [Outcome]
   proof on_time_frame_takes_budgets(table, start, listed.size)
   proof orderly_frame_catches_up(table, start, listed.size)
   proof fitting_frame_loses_nothing(table, start)
+  prove every at in 0..listed.size {
+    progress(table, start, at).clock == start.delay + time_used(outcomes[..at])
+  } by {
+    outcomes_add_up(table, start, outcomes, at)
+  }
+
+  prove every at, id in listed {
+    if is_shed(table, start, at) {
+      progress(table, start, at).clock
+          + table.tasks[id].budget
+          + critical_budget(table, listed[at + 1..])
+        > table.minor
+    }
+  } by {
+    prove listed_in(table, position) == listed
+    work_that_fits_is_in_time(
+      table,
+      position,
+      at + 1,
+      progress(table, start, at).clock + table.tasks[id].budget,
+    )
+  }
 
   // Comparing the lists one at a time keeps the proof quick.
   spec expected = next_state(table, (old self).state(), took)
@@ -277,6 +317,28 @@ pub fn Dispatcher.dispatch(edit self, timings: Timings, edit outcomes: [Outcome]
   prove @tallies.map(tally => tally.late) == expected.late
 
   Frame { number: @frame - 1, started_late, overrun: @lateness }
+}
+
+spec fn time_used(outcomes: [Outcome]) -> Int {
+  outcomes.sum(outcome => if outcome.fate is :ran(took, _) { took } else { 0 })
+}
+
+proof fn outcomes_add_up(table: Table, start: Start, outcomes: [Outcome], count: Int) {
+  spec listed = listed_in(table, start.frame)
+
+  require 0 <= count <= listed.size <= outcomes.size
+  require every at, id in listed {
+    match outcomes[at].fate {
+      :ran(took, _) => not is_shed(table, start, at) and start.took.get(id) == took
+      :shed => is_shed(table, start, at)
+    }
+  }
+
+  decreases count
+
+  claim progress(table, start, count).clock == start.delay + time_used(outcomes[..count])
+
+  if count > 0 { outcomes_add_up(table, start, outcomes, count - 1) }
 }
 
 // How long after the end of its period a task finished, or 0 if it was in time or optional.

@@ -4,7 +4,7 @@
 // past the deadline, and so delay the critical tasks of later frames too.
 import ./lateness { worst_lateness }
 import ./rules { is_too_late, listed_in, tolerance }
-import ./schedule { Schedule, Table, Task, critical_budget }
+import ./schedule { Schedule, Table, Task, critical_budget, is_sound }
 
 // For each task of each minor frame, the latest that it can end and leave time for the critical
 // budgets that follow. That's measured from when its frame is due, and is none if there's no limit.
@@ -87,6 +87,27 @@ pub proof fn latest_clock_is_exact(table: Table, frame: Int, at: Int, clock: Int
       latest_clock_is_exact(table, frame, at + 1, clock + critical_budget(table, [id]))
     } else {
       latest_clock_is_exact(table, frame + 1, 0, clock - table.minor)
+    }
+  }
+}
+
+// No task is held back for critical budgets that can end inside their own frame.
+pub proof fn work_that_fits_is_in_time(table: Table, frame: Int, at: Int, clock: Int) {
+  spec listed = listed_in(table, frame)
+
+  require is_sound(table), frame >= 0, 0 <= at <= listed.size
+  decreases (2 * table.frames.size - frame, listed.size - at)
+
+  claim if clock + critical_budget(table, listed[at..]) <= table.minor {
+    not is_too_late(table, frame, at, clock)
+  }
+
+  if frame < 2 * table.frames.size {
+    if listed.get(at) is some(id) {
+      work_that_fits_is_in_time(table, frame, at + 1, clock + critical_budget(table, [id]))
+    } else {
+      prove critical_budget(table, listed_in(table, frame + 1)) <= table.minor
+      work_that_fits_is_in_time(table, frame + 1, 0, clock - table.minor)
     }
   }
 }
