@@ -213,16 +213,12 @@ pub proof fn fitting_table_is_never_late(table: Table) {
       prove every finish: Finish {
         if finish.is_within_budgets(table, id) { finish.late_by(table) == 0 }
       } by {
-        frame = finish.earlier.size
-        listed = listed_in(table, frame)
         fitting_frames_start_on_time(table, finish.earlier)
         progress_is_bounded(
           table,
           state_after(table, finish.earlier).start(finish.took),
           finish.at + 1,
         )
-        prove full_budget(table, listed[..finish.at + 1]) <= full_budget(table, listed)
-        if table.tasks[id].kind is :critical(period) { period_ends(table, frame, period) }
       }
     }
   }

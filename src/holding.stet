@@ -20,7 +20,6 @@ proof fn late_frame_stays_safe(table: Table, start: Start, count: Int) {
 
   if count > 0 {
     before = progress(table, start, count - 1).clock
-    prove listed_in(table, position) == listed
     late_frame_stays_safe(table, start, count - 1)
     progress_is_bounded(table, start, count - 1)
     earlier_is_safer(table, position, count, clock, before + table.tasks[listed[count - 1]].budget)
@@ -55,9 +54,6 @@ proof fn next_frame_is_safe(table: Table, frame: Int, end: Int) {
     not is_too_late(table, (frame + 1) % size, 0, end - table.minor)
   }
 
-  prove listed_in(table, frame % size) == listed_in(table, frame)
-  prove (frame + 1) % size == if frame % size + 1 < size { frame % size + 1 } else { 0 }
-  prove critical_budget(table, listed_in(table, 0)) <= table.minor
   one_lap_is_enough(table, 0, 0, end - table.minor, end - table.minor)
 }
 
@@ -75,11 +71,10 @@ proof fn one_lap_is_enough(table: Table, position: Int, at: Int, clock: Int, del
     is_too_late(table, size + position, at, clock) or is_too_late(table, size, 0, delay)
   }
 
-  prove (size + position) % size == position and position % size == position
-  prove listed_in(table, size + position) == listed
   if listed.get(at) is some(id) {
     one_lap_is_enough(table, position, at + 1, clock + critical_budget(table, [id]), delay)
   } else if position + 1 < size {
+    // The next frame's critical budgets fit, so they add nothing to the delay.
     prove critical_budget(table, listed_in(table, position + 1)) <= table.minor
     one_lap_is_enough(table, position + 1, 0, clock - table.minor, delay)
   } else {

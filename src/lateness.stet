@@ -5,7 +5,7 @@
 // late frame runs an optional task only if that can't lead to anything as bad.
 part bounds, holding, witnesses
 
-import ./frame_time { clock_never_goes_back, on_time_frame_takes_budgets, progress_is_bounded }
+import ./frame_time { clock_never_goes_back, progress_is_bounded }
 import ./micros { Micros, Total }
 import ./rules {
   Finish, Start, is_always_in_time, is_too_late, progress, tolerance, is_never_late, keeps_budgets,

@@ -21,7 +21,6 @@ pub fn Leeway.new(schedule: Schedule) -> Leeway {
   // This goes backward through two major frames, so that each task sees a whole one ahead of it.
   for number in reverse 0..2 * table.frames.size {
     invariant latest == latest_clock(table, number, 0)
-    invariant are_limits_from(table, latest_ends, number, 0)
 
     position = number % table.frames.size
     latest = latest.map(time => time + table.minor)
@@ -106,7 +105,6 @@ pub proof fn work_that_fits_is_in_time(table: Table, frame: Int, at: Int, clock:
     if listed.get(at) is some(id) {
       work_that_fits_is_in_time(table, frame, at + 1, clock + critical_budget(table, [id]))
     } else {
-      prove critical_budget(table, listed_in(table, frame + 1)) <= table.minor
       work_that_fits_is_in_time(table, frame + 1, 0, clock - table.minor)
     }
   }

@@ -125,6 +125,5 @@ proof fn progress_at_budgets(table: Table, start: Start, count: Int) {
     spent == full_budget(table, listed[..count])
   }
 
-  on_time_frame_takes_budgets(table, start, count)
   if count > 0 { progress_at_budgets(table, start, count - 1) }
 }
