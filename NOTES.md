@@ -25,7 +25,7 @@
 - A frame that ends exactly on its deadline hasn't overrun. One that ends after it has, even if that's only because it started late.
 - A frame that ends early doesn't let the next one start early.
 - In a late frame, an optional task runs if the late start, what the earlier tasks really took and its own budget don't pass the end of the frame, unless it's held back.
-- It's held back only if running it could make `check`'s verdict false. That's when no task has exceeded its budget since the last frame that started on time, and its budget and the critical budgets after it, in this frame or later ones, would make a critical task late. For a task with a "not ok" line, that has to be by the line's time or more, since a tie could change the frame that the line should name. The report shows it as shed like any other.
+- It's held back only if running it could make `check`'s verdict false. That's when no task has exceeded its budget in the last frame that started on time or since then, and its budget and the critical budgets after it, in this frame or later ones, would make a critical task late. For a task with a "not ok" line, that has to be by the line's time or more, since a tie could change the frame that the line should name. The report shows it as shed like any other.
 - Shed work isn't made up later, and a time that the trace gives for it is ignored.
 - The schedule has recovered once one frame ends by its deadline, even if the next one overruns again.
 - Shedding is blamed on the first of an unbroken series of overruns.
