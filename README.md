@@ -93,27 +93,26 @@ These hold for every table and all timings, from the point where the files have 
 
 - A table is accepted for running exactly when its critical budgets fit their frames and each task that has a period is listed once in each.
 - `check` passes such a table exactly when no critical task can be late in any run, however long, in which no task exceeds its budget.
-- Otherwise each task that can be late is given a "not ok" line, and no other is. Some run within the budgets makes it late by just the time given, through overruns that began in the frame given. None makes it later, or as late from a lower frame.
+- Otherwise each task that can be late is given a "not ok" line, and no other is. The line is the true worst case within the budgets: some run makes the task just that late, through overruns that begin in the frame that's named. No run makes it later, or as late from a lower-numbered frame.
 
 **A frame**
 
 - A critical task is never shed, and a frame that starts on time runs all of its tasks.
 - A late frame never starts an optional task whose budget doesn't fit in the time that's left. It never sheds one if there's time for both that budget and the critical budgets after it in the frame.
 - An optional task is shed exactly when its frame started late, and it either doesn't fit or is held back.
-- Each overrun is detected and measured exactly. A task that ran is given its own time, and exactly how far past its period it ended by the clock.
+- Each overrun is detected and measured exactly. So is the time by which a critical task ends past its period. Each task that runs takes the time that it was given.
 - A frame that starts on time, and whose tasks keep to budgets that fit, doesn't overrun, and none of its tasks is shed or late.
-- A late frame recovers, or else wins back all the time that its critical budgets leave spare, if the tasks that it runs keep to their budgets and no critical task comes after an optional one that runs.
+- If a late frame lists its optional tasks last, and its tasks keep to their budgets, it catches up: it recovers, or else cuts the delay by all the time that its critical budgets leave spare. Recovery isn't promised otherwise. With an optional task before a critical one, a single spike can leave every later frame late, even if `check` says "ok".
 - Dispatching a frame, and jumping over quiet ones, never allocate or free memory. Writing the report does.
 
 **A run**
 
-- No frame is dropped. At every point, a critical task has run exactly once in each of its periods that's over, counted in frames, and at most once in the current one. By the clock it can still be late, even if every task keeps to its budget, if `check` says "not ok". The tasks of a frame that `--fast` jumps over count as having run.
-- `replay` runs each frame that it reads from the trace, with the times that it read. It gets to its summary only if it has read a frame and run it. Telling a frame line from a comment or a blank one is only tested.
-- Both commands run one loop, which is given a frame to go to, and stops just after it unless printing fails first. With `--fast` or without, it's then in the state that comes of running each frame once, in order.
-- No frame is dispatched twice. The plain mode dispatches them all, and `--fast` jumps only over quiet ones.
-- Each frame that overruns or starts late is passed to the report, with its own delay and overrun, which of its tasks were shed, and the times of the others. In the plain mode, so is every other frame.
-- The counts of runs, sheds and late finishes that the summary is given are exact for each task.
-- When `simulate` gets to its summary, it has run just as many frames as `--frames` asked for.
+- Each frame runs once, in order. `--fast` jumps only over quiet frames, and reaches the same state as running them one by one. Their tasks count as having run.
+- A critical task has run exactly once in each of its periods that's over, and at most once in the current one. Those periods are counted in frames. By the clock it can still be late, if a task exceeds its budget or `check` says "not ok".
+- `replay` runs each frame that it reads from the trace, with the times that it read. It gives no summary unless it has read a frame and run it.
+- `simulate` gives a summary only after running just as many frames as `--frames` asked for.
+- Each frame that overruns or starts late is passed to the report, and without `--fast`, so is every other. It comes with the right delay, overrun, shed tasks and task times.
+- The summary is given exact counts of each task's runs, sheds and late finishes.
 
 **A plan**
 
@@ -126,7 +125,7 @@ The proofs stop where the writer of the report, of `check`'s verdict or of the p
 
 ## What's only tested
 
-- Reading the two kinds of file, and matching a trace's times to its tasks.
+- Reading the two kinds of file. That includes telling a trace's frame lines from comments and blank lines, and matching its times to its tasks.
 - Where the simulated spikes fall, how long they are, and that each one reaches the loop.
 - The report's text and its printing, including the frame numbers in a `nothing overran` line.
 - Which table `plan` picks, that its placed tasks are evenly spaced, their order in a frame, and its failures other than "no room".
