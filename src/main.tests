@@ -401,6 +401,132 @@ test "a task that fits is held back if it would break check's ok" with scenarios
   expect_report(schedule, report, "simulate s --frames 2")
 }
 
+test "one spike doesn't leave a critical task late for good" with scenarios {
+  schedule = """
+    minor 10ms
+    major 10ms
+    task o optional 5ms
+    task a critical 5ms every 10ms
+    frame o a
+    """
+  report = """
+    frame 0: nothing overran
+    frame 1 at 10ms: ran o 8ms, a 5ms (3ms past its period); overran by 3ms
+    frame 2 at 20ms: started 3ms late; ran a 5ms; shed o because frame 1 overran; recovered
+    frames 3-999: nothing overran
+
+    1,000 frames, 1 overrun, the worst by 3ms, recovered
+    task  kind       ran  shed  late
+    o     optional   999     1     0
+    a     critical  1000     0     1
+    """
+  expect_report(schedule, report, "replay s - --fast", "1 o=8ms\n999\n")
+}
+
+test "a critical task outranks an optional one that fits, before a spike and after it"
+    with scenarios {
+  schedule = """
+    minor 10ms
+    major 20ms
+    task a critical 6ms every 10ms
+    task o optional 6ms
+    task p optional 4ms
+    frame a o
+    frame p a
+    """
+  report = """
+    frame 0 at 0us: ran a 6.001ms, o 6ms; overran by 2.001ms
+    frame 1 at 10ms: started 2.001ms late; ran a 6ms; shed p because frame 0 overran; recovered
+    frame 2 at 20ms: ran a 6ms, o 6ms; overran by 2ms
+    frame 3 at 30ms: started 2ms late; ran a 6ms; shed p because frame 2 overran; recovered
+
+    4 frames, 2 overruns, the worst by 2.001ms, recovered
+    task  kind      ran  shed  late
+    a     critical    4     0     0
+    o     optional    2     0     0
+    p     optional    0     2     0
+    """
+  expect_report(schedule, report, "replay s -", "0 a=6.001ms\n1\n2\n3\n")
+}
+
+test "an exact fit ahead of a critical task runs, and a microsecond more is shed" with scenarios {
+  schedule = """
+    minor 10ms
+    major 10ms
+    task o optional 3ms
+    task a critical 4ms every 10ms
+    frame o a
+    """
+  report = """
+    frame 0 at 0us: ran o 9ms, a 4ms (3ms past its period); overran by 3ms
+    frame 1 at 10ms: started 3ms late; ran o 3ms, a 4ms; recovered
+    frame 2 at 20ms: ran o 9.001ms, a 4ms (3.001ms past its period); overran by 3.001ms
+    frame 3 at 30ms: started 3.001ms late; ran a 4ms; shed o because frame 2 overran; recovered
+    frame 4 at 40ms: ran o 3ms, a 4ms
+
+    5 frames, 2 overruns, the worst by 3.001ms, recovered
+    task  kind      ran  shed  late
+    o     optional    4     1     0
+    a     critical    5     0     2
+    """
+  expect_report(schedule, report, "replay s -", "0 o=9ms\n2 o=9.001ms\n4\n")
+}
+
+test "time is left for a later critical task, however long its period is" with scenarios {
+  schedule = """
+    minor 10ms
+    major 20ms
+    task big optional 4ms
+    task small optional 2ms
+    task slow critical 3ms every 20ms
+    task tail optional 1ms
+    task log optional 5ms
+    frame big small slow tail
+    frame log
+    """
+  report = """
+    frame 0: nothing overran
+    frame 1 at 10ms: ran log 14ms; overran by 4ms
+    frame 2 at 20ms: started 4ms late; ran small 2ms, slow 3ms, tail 1ms; shed big because frame 1 overran; recovered
+    frame 3: nothing overran
+
+    4 frames, 1 overrun, the worst by 4ms, recovered
+    task   kind      ran  shed  late
+    big    optional    1     1     0
+    small  optional    2     0     0
+    slow   critical    2     0     0
+    tail   optional    2     0     0
+    log    optional    2     0     0
+    """
+  expect_report(schedule, report, "replay s - --fast", "1 log=14ms\n3\n")
+}
+
+test "a long optional task at the end of a frame doesn't stop it recovering" with scenarios {
+  schedule = """
+    minor 10ms
+    major 10ms
+    task o optional 5ms
+    task a critical 5ms every 10ms
+    task dump optional 15ms
+    frame o a dump
+    """
+  report = """
+    frame 0 at 0us: ran o 5ms, a 5ms, dump 15ms; overran by 15ms
+    frame 1 at 10ms: started 15ms late; ran a 5ms (10ms past its period); shed o, dump because frame 0 overran; overran by 10ms
+    frame 2 at 20ms: started 10ms late; ran a 5ms (5ms past its period); shed o, dump because frame 0 overran; overran by 5ms
+    frame 3 at 30ms: started 5ms late; ran a 5ms; shed o, dump because frame 0 overran; recovered
+    frame 4 at 40ms: ran o 5ms, a 5ms, dump 15ms; overran by 15ms
+    frame 5 at 50ms: started 15ms late; ran a 5ms (10ms past its period); shed o, dump because frame 4 overran; overran by 10ms
+
+    6 frames, 5 overruns, the worst by 15ms, still 10ms late
+    task  kind      ran  shed  late
+    o     optional    2     4     0
+    a     critical    6     0     3
+    dump  optional    2     4     0
+    """
+  expect_report(schedule, report, "simulate s --frames 6")
+}
+
 test "a mistake in a schedule file is placed, and its control characters are escaped"
     with scenarios {
   with_tool(() => {
