@@ -6,7 +6,8 @@
 part fast
 
 import ./frame_time {
-  fitting_frame_loses_nothing, is_orderly, on_time_frame_takes_budgets, orderly_frame_catches_up,
+  fitting_frame_loses_nothing, late_frame_catches_up, on_time_frame_takes_budgets,
+  runs_within_budgets,
 }
 import ./leeway { Leeway, latest_clock_is_exact, work_that_fits_is_in_time }
 import ./listings { count_listings }
@@ -191,9 +192,9 @@ pub fn Dispatcher.dispatch(edit self, timings: Timings, edit outcomes: [Outcome]
   // Together, those make one step of a run.
   claim @state() == next_state(table, (old self).state(), took)
 
-  // A late frame recovers, or wins back all of its spare time, if the tasks that run keep to their
-  // budgets and no critical one waits for an optional one. So it doesn't fall further behind.
-  claim if was_late and is_orderly(table, start) {
+  // Whatever their order, if the tasks that run keep to their budgets, a late frame recovers or
+  // wins back all of its spare time. So it doesn't fall further behind.
+  claim if was_late and runs_within_budgets(table, start) {
     @lateness <= max(old @lateness - (table.minor - critical_budget(table, listed)), 0)
       and @lateness <= old @lateness
   }
@@ -285,7 +286,7 @@ pub fn Dispatcher.dispatch(edit self, timings: Timings, edit outcomes: [Outcome]
   @frame += 1
   proof listed_once_per_period(table, @frame)
   proof on_time_frame_takes_budgets(table, start, listed.size)
-  proof orderly_frame_catches_up(table, start, listed.size)
+  proof late_frame_catches_up(table, start, listed.size)
   proof fitting_frame_loses_nothing(table, start)
   prove every at in 0..listed.size {
     progress(table, start, at).clock == start.delay + time_used(outcomes[..at])

@@ -38,32 +38,27 @@ pub proof fn on_time_frame_takes_budgets(table: Table, start: Start, count: Int)
   if count > 0 { on_time_frame_takes_budgets(table, start, count - 1) }
 }
 
-// Whether the tasks that run keep to their budgets, and no critical budget comes after an optional
-// task that runs.
-pub spec fn is_orderly(table: Table, start: Start) -> Bool {
-  listed = listed_in(table, start.frame)
-  every at, id in listed {
-    if not is_shed(table, start, at) {
-      (start.took.get(id) else 0) <= table.tasks[id].budget
-        and (table.tasks[id].kind is :critical(_) or critical_budget(table, listed[at + 1..]) == 0)
-    }
+// Whether the tasks that run keep to their budgets. A shed task's time doesn't matter.
+pub spec fn runs_within_budgets(table: Table, start: Start) -> Bool {
+  every at, id in listed_in(table, start.frame) {
+    is_shed(table, start, at) or (start.took.get(id) else 0) <= table.tasks[id].budget
   }
 }
 
-// Either only critical tasks have run, or the last optional one ended inside the frame.
-pub proof fn orderly_frame_catches_up(table: Table, start: Start, count: Int) {
+// Either only critical tasks have run, or the rest of them can still end inside the frame.
+pub proof fn late_frame_catches_up(table: Table, start: Start, count: Int) {
   spec listed = listed_in(table, start.frame)
   spec clock = progress(table, start, count).clock
 
   require 0 <= count <= listed.size
   decreases count
 
-  claim if start.delay > 0 and is_orderly(table, start) {
+  claim if start.delay > 0 and runs_within_budgets(table, start) {
     clock <= start.delay + critical_budget(table, listed[..count])
-      or (clock <= table.minor and critical_budget(table, listed[count..]) == 0)
+      or clock + critical_budget(table, listed[count..]) <= table.minor
   }
 
-  if count > 0 { orderly_frame_catches_up(table, start, count - 1) }
+  if count > 0 { late_frame_catches_up(table, start, count - 1) }
 }
 
 pub proof fn fitting_frame_loses_nothing(table: Table, start: Start) {
