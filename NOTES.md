@@ -1,9 +1,5 @@
 # Notes
 
-## Open questions about the spec
-1. **Is it right that rule 8 outranks "let an optional task run if there's still time"?** The two clash when a critical task comes after the optional one. Take 10ms frames, `frame a o` and `frame p a`, where `a` is critical with 6ms every 10ms, `o` has 6ms and `p` has 4ms. `check` says "ok". Frame 1 starts 2ms late, so `p` fits, but `a` would then end 2ms past its period, though no task exceeded its budget. So `p` is *held back*: it's shed although it fits. The other way out is for `check` to fail such tables, but it has to print what it did.
-2. **Should a task be held back after a budget has been exceeded, too?** Today it isn't, since `check` promises nothing then, and so nothing clashes. But a task that fits can then make a critical one late. With 10ms frames of `frame o a`, 5ms each, one spike of 3ms leaves `a` 3ms late in every frame from then on, where shedding `o` once would recover. Holding back there too looks safer. It can't happen if each frame lists its optional tasks last.
-
 ## Rules that must always hold
 1. A critical task is never shed.
 2. If the critical budgets fit their frames, every critical task runs once in each of its periods.
@@ -19,13 +15,12 @@
 12. `plan` never moves or drops a kept task, and planning its own output changes nothing.
 13. `plan` says that there's no room only when no evenly spaced table fits around the kept tasks.
 14. A frame that starts on time runs all of its tasks.
-15. A late frame never starts an optional task whose budget doesn't fit in the time that's left.
+15. A late frame never starts an optional task unless the time that's left covers its budget and those of the critical tasks after it in that frame.
+16. Whatever their order, a late frame whose tasks keep to their budgets recovers, or else cuts the delay by all the time that its critical budgets leave spare.
 
 ## Other rules
 - A frame that ends exactly on its deadline hasn't overrun. One that ends after it has, even if that's only because it started late.
 - A frame that ends early doesn't let the next one start early.
-- In a late frame, an optional task runs if the late start, what the earlier tasks really took and its own budget don't pass the end of the frame, unless it's held back.
-- It's held back only if running it could make `check`'s verdict false. That's when no task has exceeded its budget in the last frame that started on time or since then, and its budget and the critical budgets after it, in this frame or later ones, would make a critical task late. For a task with a "not ok" line, that has to be by the line's time or more, since a tie could change the frame that the line should name. The report shows it as shed like any other.
 - Shed work isn't made up later, and a time that the trace gives for it is ignored.
 - The schedule has recovered once one frame ends by its deadline, even if the next one overruns again.
 - Shedding is blamed on the first of an unbroken series of overruns.

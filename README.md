@@ -28,11 +28,11 @@ The report has a line for each frame, and then a summary. `--fast` jumps over th
 
 No task is interrupted and no frame is dropped, so after an overrun the next frame starts late. A critical task that then finishes after its period has ended by the clock is counted as `late`.
 
-In a late frame, an optional task runs if there's still time for it when its turn comes: the late start, what the earlier tasks really took and its own budget mustn't pass the end of the frame. Otherwise it's shed, and the tasks after it still get their turns. A late frame that sheds nothing has no "shed" part:
+In a late frame, an optional task runs exactly when there's still time for it when its turn comes: the late start, what the earlier tasks really took, its own budget and the budgets of the critical tasks after it in that frame mustn't pass the end of the frame. An exact fit is allowed. Otherwise it's shed, and the tasks after it still get their turns. A late frame that sheds nothing has no "shed" part:
 
     frame 1 at 10ms: started 2ms late; ran a 6ms, p 1ms; recovered
 
-There's one exception, which keeps `check`'s verdict true. If no task has exceeded its budget in the last frame that started on time or since then, a task that fits is *held back*, and shed too, where its budget and the critical budgets after it would make a critical task late. For a task with a "not ok" line, that means as late as the line says, or later. Once a budget has been exceeded, a task only has to fit, so even within its own budget it can make a critical task after it late, or keep the schedule from recovering. To avoid that, list the optional tasks last in each frame.
+Critical tasks outrank an optional one that would fit by itself, however long their periods are. So an optional task never runs if its frames always start too late for it.
 
 The exit code is 0 for a complete report, even one with overruns. It's 1 for a refused table, a "not ok" from `check`, a `plan` that fails or a mistake in a file, 2 for a wrong option or a file that can't be read, and 3 if output was lost.
 
@@ -98,11 +98,10 @@ These hold for every table and all timings, from the point where the files have 
 **A frame**
 
 - A critical task is never shed, and a frame that starts on time runs all of its tasks.
-- A late frame never starts an optional task whose budget doesn't fit in the time that's left. It never sheds one if there's time for both that budget and the critical budgets after it in the frame.
-- An optional task is shed exactly when its frame started late, and it either doesn't fit or is held back.
+- A late frame runs an optional task exactly when the time that's left covers both its budget and the critical budgets after it in the frame.
 - Each overrun is detected and measured exactly. So is the time by which a critical task ends past its period. Each task that runs takes the time that it was given.
 - A frame that starts on time, and whose tasks keep to budgets that fit, doesn't overrun, and none of its tasks is shed or late.
-- If a late frame lists its optional tasks last, and its tasks keep to their budgets, it catches up: it recovers, or else cuts the delay by all the time that its critical budgets leave spare. Recovery isn't promised otherwise. With an optional task before a critical one, a single spike can leave every later frame late, even if `check` says "ok".
+- Whatever their order, a late frame whose tasks keep to their budgets catches up: it recovers, or else cuts the delay by all the time that its critical budgets leave spare.
 - Dispatching a frame, and jumping over quiet ones, never allocate or free memory. Writing the report does.
 
 **A run**
@@ -132,7 +131,7 @@ The proofs stop where the writer of the report, of `check`'s verdict or of the p
 - That `plan` prints the rest of the file as written, and that planning its output gives the same text.
 - The warnings, the reasons given for refusing a table, `check`'s overview, the text and order of its "not ok" lines, the options and the exit codes.
 
-Whole reports of `replay` and `simulate`, in both modes, are compared with those of a separate model, src/model.tests. Its tables, traces and options are generated, with minor frames from a microsecond up to thousands of years. The files are also tried with comments, blank lines and each kind of line ending. For `simulate`, the model is given the spikes that the plain report shows, and those are checked against the options. `check`'s verdict is compared with the worst of the model's runs, and with real runs within the budgets, on tables where tasks are often held back. `plan`'s output and failures are compared with those of src/plan_model.tests, which tries every choice, on small generated files.
+Whole reports of `replay` and `simulate`, in both modes, are compared with those of a separate model, src/model.tests. Its tables, traces and options are generated, with minor frames from a microsecond up to thousands of years. The files are also tried with comments, blank lines and each kind of line ending. For `simulate`, the model is given the spikes that the plain report shows, and those are checked against the options. `check`'s verdict is compared with the worst of the model's runs, and with real runs within the budgets, on tables where optional tasks often have to make way for critical ones. `plan`'s output and failures are compared with those of src/plan_model.tests, which tries every choice, on small generated files.
 
 ## What's checked at run time
 

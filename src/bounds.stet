@@ -52,25 +52,6 @@ spec fn latest_finish(table: Table, frame: Int, at: Int) -> Bound {
   latest_end(table, position, latest_start(table, frame), listed[..at + 1], period_end)
 }
 
-// The time that `check` gives for a task, or 0 if it has no "not ok" line.
-pub spec fn stated_lateness(table: Table, id: Int) -> Int {
-  worst_before(table, id, 2 * table.frames.size, 0)
-}
-
-// The most that a task can be late by before position `at` of a run's nth frame.
-spec fn worst_before(table: Table, id: Int, frame: Int, at: Int) -> Int {
-  decreases (frame, at)
-
-  if at > 0 {
-    before = worst_before(table, id, frame, at - 1)
-    if listed_in(table, frame).get(at - 1) != id { return before }
-    return max(before, latest_finish(table, frame, at - 1).by)
-  }
-
-  if frame <= 0 { return 0 }
-  worst_before(table, id, frame - 1, listed_in(table, frame - 1).size)
-}
-
 // Whether `worst` allows for each of a frame's first `count` tasks.
 spec fn covers(table: Table, worst: [Lateness], frame: Int, count: Int) -> Bool {
   every at, id in listed_in(table, frame) {
@@ -82,7 +63,6 @@ spec fn covers(table: Table, worst: [Lateness], frame: Int, count: Int) -> Bool 
 
 proof fn covers_every_run(table: Table, worst: [Lateness]) {
   require is_sound(table), worst.size == table.tasks.size
-  require every id, lateness in worst { lateness.by == stated_lateness(table, id) }
   require every frame in 0..2 * table.frames.size {
     covers(table, worst, frame, listed_in(table, frame).size)
   }
@@ -111,14 +91,12 @@ proof fn covers_every_run(table: Table, worst: [Lateness]) {
   }
 }
 
-// A finish is within the bound, or else comes after an optional task that was safe to run.
 proof fn finish_is_bounded(table: Table, finish: Finish, id: Int) {
   require is_sound(table), finish.is_within_budgets(table, id)
-  claim finish.late_by(table) <= tolerance(table, id)
-    or is_no_worse(
-      Bound { by: finish.late_by(table), cause: finish.cause(table) },
-      latest_finish(table, finish.earlier.size, finish.at),
-    )
+  claim is_no_worse(
+    Bound { by: finish.late_by(table), cause: finish.cause(table) },
+    latest_finish(table, finish.earlier.size, finish.at),
+  )
 
   frame = finish.earlier.size
   listed = listed_in(table, frame)
@@ -126,35 +104,30 @@ proof fn finish_is_bounded(table: Table, finish: Finish, id: Int) {
   start_is_bounded(table, finish.earlier)
   if table.tasks[id].kind is :critical(period) {
     period_ends(table, frame, period)
-    progress_is_bounded(table, start, finish.at)
-    progress_is_bounded(table, start, finish.at + 1)
+    clock_is_bounded(table, start, finish.at + 1)
     clock_never_goes_back(table, start, finish.at + 1, listed.size)
-    prove listed_in(table, frame % table.frames.size) == listed
-    if start.delay > 0 { late_frame_stays_safe(table, start, finish.at) }
+    late_frame_catches_up(table, start, finish.at + 1)
   }
 }
 
 proof fn start_is_bounded(table: Table, run: [List<Micros>]) {
   spec state = state_after(table, run)
 
-  require is_sound(table), every frame, took in run { keeps_budgets(table, frame, took) }
+  require every frame, took in run { keeps_budgets(table, frame, took) }
   decreases run.size
 
-  claim not state.has_exceeded
-  claim not is_too_late(table, run.size % table.frames.size, 0, state.lateness)
-    or is_no_worse(
-      Bound { by: state.lateness, cause: state.cause % table.frames.size },
-      latest_start(table, run.size),
-    )
+  claim is_no_worse(
+    Bound { by: state.lateness, cause: state.cause % table.frames.size },
+    latest_start(table, run.size),
+  )
 
   if run.last() is some(took) {
     earlier = run[..run.size - 1]
     start = state_after(table, earlier).start(took)
     count = listed_in(table, earlier.size).size
     start_is_bounded(table, earlier)
-    progress_is_bounded(table, start, count)
-    if start.delay > 0 { late_frame_stays_safe(table, start, count) }
-    next_frame_is_safe(table, earlier.size, progress(table, start, count).clock)
+    clock_is_bounded(table, start, count)
+    late_frame_catches_up(table, start, count)
   }
 }
 
@@ -214,7 +187,7 @@ pub proof fn fitting_table_is_never_late(table: Table) {
         if finish.is_within_budgets(table, id) { finish.late_by(table) == 0 }
       } by {
         fitting_frames_start_on_time(table, finish.earlier)
-        progress_is_bounded(
+        clock_is_bounded(
           table,
           state_after(table, finish.earlier).start(finish.took),
           finish.at + 1,
@@ -233,7 +206,7 @@ proof fn fitting_frames_start_on_time(table: Table, run: [List<Micros>]) {
   if run.last() is some(took) {
     earlier = run[..run.size - 1]
     fitting_frames_start_on_time(table, earlier)
-    progress_is_bounded(
+    clock_is_bounded(
       table,
       state_after(table, earlier).start(took),
       listed_in(table, earlier.size).size,

@@ -1,21 +1,20 @@
 // The executive. It runs one minor frame at a time, and no frame is ever dropped or cut short.
 //
-// A frame *overruns* if it ends after its deadline. The next one then starts late, and sheds the
-// optional tasks that it has no time for. The schedule has *recovered* once a frame ends by its
-// deadline again.
+// A frame *overruns* if it ends after its deadline. The next one then starts late, and sheds each
+// optional task that wouldn't leave time for the critical ones after it. The schedule has
+// *recovered* once a frame ends by its deadline again.
 part fast
 
 import ./frame_time {
   fitting_frame_loses_nothing, late_frame_catches_up, on_time_frame_takes_budgets,
   runs_within_budgets,
 }
-import ./leeway { Leeway, latest_clock_is_exact, work_that_fits_is_in_time }
 import ./listings { count_listings }
 import ./micros { Micros, Total }
 import ./periods { is_once_per_period, listed_once_per_period }
 import ./rules {
-  Progress, Start, State, is_quiet_at, is_shed, listed_in, next_state, past_period, progress,
-  state_at, times_late, times_listed, times_shed, times_taken,
+  Start, State, clock_after, is_quiet_at, is_shed, listed_in, next_state, past_period, state_at,
+  times_late, times_listed, times_shed, times_taken,
 }
 import ./schedule { Count, Schedule, Table, TaskId, critical_budget, full_budget, is_overbooked }
 import ./timings { Timings }
@@ -27,7 +26,6 @@ pub spec data Runs { by_task: List<Int> }
 
 pub type Dispatcher {
   pub readonly schedule: Schedule,
-  leeway: Leeway,
   pub readonly frame: Count = 0,     // The next frame to run, counted from the start of the run.
   pub readonly lateness: Total = 0,  // How far the previous frame overran.
   pub readonly cause: Count = 0,     // The frame that began the latest series of overruns.
@@ -35,15 +33,9 @@ pub type Dispatcher {
   pub readonly worst_overrun: Total = 0,
   pub readonly tallies: List<Tally>,  // One for each task.
 
-  // Whether a task has exceeded its budget in a series of overruns that's still going on.
-  has_exceeded: Bool = false,
-
   // Only proofs keep this count, since keeping it for real would slow down each of the fast jumps.
   pub readonly runs: ProofOnly<Runs>,
 } where tallies.size == schedule.table.tasks.size
-  claim @leeway.is_for(@schedule.table)
-  claim if @lateness == 0 { not @has_exceeded }
-
   // No frame has been dropped: each time that a task was listed, it either ran or was shed.
   claim @runs.by_task.size == @tallies.size and every id, tally in @tallies {
     @runs.by_task[id] + tally.shed == times_listed(@schedule.table, id, @frame)
@@ -76,19 +68,13 @@ pub fn Dispatcher.new(take schedule: Schedule) -> Dispatcher {
   claim every tally in result.tallies { tally == Tally { shed: 0, late: 0 } }
 
   tallies = List.filled(schedule.table.tasks.size, Tally {})
-  Dispatcher {
-    schedule,
-    leeway: Leeway(schedule),
-    tallies,
-    runs: proof_only(Runs { by_task: tallies.map(_ => 0) }),
-  }
+  Dispatcher { schedule, tallies, runs: proof_only(Runs { by_task: tallies.map(_ => 0) }) }
 }
 
 pub spec fn Dispatcher.state(self) -> State {
   State {
     frame: @frame,
     lateness: @lateness,
-    has_exceeded: @has_exceeded,
     cause: @cause,
     overruns: @overruns,
     worst_overrun: @worst_overrun,
@@ -126,12 +112,7 @@ pub fn Dispatcher.dispatch(edit self, timings: Timings, edit outcomes: [Outcome]
   spec listed = listed_in(table, old @frame)
   spec took = times_taken(table, timings, old @frame)
   spec was_late = old @lateness > 0
-  spec start = Start {
-    frame: old @frame,
-    delay: old @lateness,
-    has_exceeded: old @has_exceeded,
-    took,
-  }
+  spec start = Start { frame: old @frame, delay: old @lateness, took }
 
   // Frames follow each other, with none left out.
   claim @frame == old @frame + 1 and @schedule == old @schedule
@@ -147,21 +128,22 @@ pub fn Dispatcher.dispatch(edit self, timings: Timings, edit outcomes: [Outcome]
     every at in 0..listed.size { outcomes[at].fate is :ran(_, _) }
   }
 
-  // A late frame never starts an optional task whose budget doesn't fit in the time that's left.
-  // Nor does it shed one if there's time for both that and the critical budgets after it.
+  // A late frame runs an optional task exactly when there's time left for both its budget and the
+  // critical budgets after it.
   claim if was_late {
     every at, id in listed {
       left = table.minor - start.delay - time_used(outcomes[..at])
       task = table.tasks[id]
+      needed = task.budget + critical_budget(table, listed[at + 1..])
       match outcomes[at].fate {
-        :ran(_, _) => task.kind is :critical(_) or task.budget <= left
-        :shed => task.budget + critical_budget(table, listed[at + 1..]) > left
+        :ran(_, _) => task.kind is :critical(_) or needed <= left
+        :shed => needed > left
       }
     }
   }
 
   // An overrun is always detected, and measured exactly.
-  claim @lateness == max(progress(table, start, listed.size).clock - table.minor, 0)
+  claim @lateness == max(clock_after(table, start, listed.size) - table.minor, 0)
   claim @overruns == old @overruns + Int(@lateness > 0)
   claim @worst_overrun == max(old @worst_overrun, @lateness)
   claim @cause == if @lateness > 0 and not was_late { old @frame } else { old @cause }
@@ -218,12 +200,14 @@ pub fn Dispatcher.dispatch(edit self, timings: Timings, edit outcomes: [Outcome]
 
   started_late = @lateness
   var clock: i128 = started_late  // The time since this frame was due to start.
-  var has_exceeded = @has_exceeded
-  position = @frame % @schedule.table.frames.size
-  tasks = @schedule.table.frames[position]
+  tasks = @schedule.table.tasks_in(@frame)
   times = timings.in_frame(@schedule, @frame)
+
+  // A late frame reserves the budgets of the critical tasks that are still to run.
+  var reserved: i128 = if started_late > 0 { @schedule.table.critical_load(tasks) } else { 0 }
   for at, id in tasks {
-    invariant Progress { clock, has_exceeded } == progress(table, start, at)
+    invariant clock == clock_after(table, start, at)
+    invariant if was_late { reserved == critical_budget(table, listed[at..]) }
     invariant every done in 0..at {
       if outcomes[done].fate is :ran(time, past) {
         time == took[listed[done]] and past == past_period(table, start, done)
@@ -252,21 +236,13 @@ pub fn Dispatcher.dispatch(edit self, timings: Timings, edit outcomes: [Outcome]
     }
 
     budget = @schedule.budgets[id]
-    proof latest_clock_is_exact(table, position, at + 1, clock + budget)
-    must_shed = if started_late > 0 and @schedule.table.tasks[id].kind is :optional(_) {
-      // `check` promises nothing once a budget has been exceeded, so then the task only has to fit.
-      is_held_back = not has_exceeded and not @leeway.allows(position, at, clock + budget)
-      clock + budget > @schedule.table.minor or is_held_back
-    } else {
-      false
-    }
-
-    if must_shed {
+    is_critical = @schedule.table.is_critical(id)
+    if started_late > 0 and is_critical { reserved -= budget }
+    if started_late > 0 and not is_critical and clock + budget + reserved > @schedule.table.minor {
       @tallies[id].shed += 1
       outcomes[at] = Outcome { task: id, fate: :shed }
     } else {
       clock += times[id]
-      if times[id] > budget { has_exceeded = true }
       @runs = proof_only(Runs { by_task: @runs.by_task.with_item_at(id, @runs.by_task[id] + 1) })
       late_by = time_past_period(@schedule.table, id, @frame, clock)
       prove late_by == past_period(table, start, at)
@@ -276,7 +252,6 @@ pub fn Dispatcher.dispatch(edit self, timings: Timings, edit outcomes: [Outcome]
   }
 
   @lateness = max(clock - @schedule.table.minor, 0)
-  @has_exceeded = @lateness > 0 and has_exceeded
   if @lateness > 0 {
     if started_late == 0 { @cause = @frame }
     @overruns += 1
@@ -289,26 +264,9 @@ pub fn Dispatcher.dispatch(edit self, timings: Timings, edit outcomes: [Outcome]
   proof late_frame_catches_up(table, start, listed.size)
   proof fitting_frame_loses_nothing(table, start)
   prove every at in 0..listed.size {
-    progress(table, start, at).clock == start.delay + time_used(outcomes[..at])
+    clock_after(table, start, at) == start.delay + time_used(outcomes[..at])
   } by {
     outcomes_add_up(table, start, outcomes, at)
-  }
-
-  prove every at, id in listed {
-    if is_shed(table, start, at) {
-      progress(table, start, at).clock
-          + table.tasks[id].budget
-          + critical_budget(table, listed[at + 1..])
-        > table.minor
-    }
-  } by {
-    prove listed_in(table, position) == listed
-    work_that_fits_is_in_time(
-      table,
-      position,
-      at + 1,
-      progress(table, start, at).clock + table.tasks[id].budget,
-    )
   }
 
   // Comparing the lists one at a time keeps the proof quick.
@@ -337,7 +295,7 @@ proof fn outcomes_add_up(table: Table, start: Start, outcomes: [Outcome], count:
 
   decreases count
 
-  claim progress(table, start, count).clock == start.delay + time_used(outcomes[..count])
+  claim clock_after(table, start, count) == start.delay + time_used(outcomes[..count])
 
   if count > 0 { outcomes_add_up(table, start, outcomes, count - 1) }
 }

@@ -43,14 +43,14 @@ test "a long overrun delays the critical tasks, but each of them still runs" {
     == [:ran(19_000, 0), :ran(2000, 11_000), :ran(4000, 5000)]
   expect dispatcher.run([3000, 2000, 4000]) == [:ran(2000, 7000), :shed]
 
-  // log just fits, so it runs although sense has to wait for it. pid ends after this frame's
+  // log would just fit by itself, but sense and pid come after it. pid ends after this frame's
   // deadline, but its period has another frame to go.
-  expect dispatcher.run([3000, 1000, 4000]) == [:ran(3000, 0), :ran(1000, 1000), :ran(4000, 0)]
+  expect dispatcher.run([3000, 1000, 4000]) == [:shed, :ran(1000, 0), :ran(4000, 0)]
   expect dispatcher.run([3000, 2000, 4000]) == [:ran(2000, 0), :ran(3000, 0)]
   expect dispatcher.lateness == 0 and dispatcher.cause == 0
   expect dispatcher.overruns == 3 and dispatcher.worst_overrun == 15_000
-  expect dispatcher.tallies == [Tally { shed: 1 }, Tally { late: 3 }, Tally { late: 1 }]
-  expect dispatcher.times_ran() == [3, 4, 2]
+  expect dispatcher.tallies == [Tally { shed: 2 }, Tally { late: 2 }, Tally { late: 1 }]
+  expect dispatcher.times_ran() == [2, 4, 2]
 }
 
 // Runs the second frame of a table of 10us frames, after a first whose tasks took `took`.
@@ -68,23 +68,23 @@ test "a task runs ahead of a critical one that then ends just as its period does
   expect second_frame(table, [6, 6, 2]) == [:ran(2, 0), :ran(6, 0)]
 }
 
-test "a task is held back only if no budget was exceeded" {
+test "a task is shed for a critical one, whether or not a budget was exceeded" {
   table = "major 20us\n{overbooked}\ntask p optional 3us\nframe p a"
   expect second_frame(table, [6, 6, 3]) == [:shed, :ran(6, 0)]
-  expect second_frame(table, [5, 7, 3]) == [:ran(3, 0), :ran(6, 1)]
+  expect second_frame(table, [5, 7, 3]) == [:shed, :ran(6, 0)]
 }
 
-test "an exceeded budget is forgotten once the schedule has recovered" {
+test "a later critical task counts for its budget, even if it turns out quicker" {
   table = "minor 10us\nmajor 20us\n{overbooked}\ntask p optional 3us\nframe p a"
   var dispatcher = Dispatcher(Schedule(schedule_file.parse(table)))
   _ = dispatcher.run([6, 7, 3])
-  expect dispatcher.run([1, 6, 3]) == [:ran(3, 0), :ran(1, 0)]
+  expect dispatcher.run([1, 6, 3]) == [:shed, :ran(1, 0)]
   _ = dispatcher.run([6, 6, 3])
   expect dispatcher.run([6, 6, 3]) == [:shed, :ran(6, 0)]
 }
 
-test "a task may make its frame overrun, unless a later frame's critical task would be late" {
-  (budget, fate) = each((3, Fate.ran(3, 0)), (4, Fate.shed))
+test "a task may not make its frame overrun, even if no critical task would be late" {
+  (budget, fate) = each((1, Fate.ran(1, 0)), (2, Fate.shed), (3, Fate.shed), (4, Fate.shed))
   table = """
     major 30us
     task o optional 12us

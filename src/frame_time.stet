@@ -1,26 +1,24 @@
 // What the rules say of the time that one frame takes.
 import ./rules {
-  Start, is_shed, keeps_budgets, listed_in, past_period, progress, times_late, times_shed,
+  Start, clock_after, is_shed, keeps_budgets, listed_in, past_period, times_late, times_shed,
 }
 import ./schedule { Table, critical_budget, full_budget }
 
-pub proof fn progress_is_bounded(table: Table, start: Start, count: Int) {
+pub proof fn clock_is_bounded(table: Table, start: Start, count: Int) {
   spec listed = listed_in(table, start.frame)
-  spec reached = progress(table, start, count)
 
   require keeps_budgets(table, start.frame, start.took), 0 <= count <= listed.size
   decreases count
 
-  claim reached.has_exceeded == start.has_exceeded
-  claim reached.clock <= start.delay + full_budget(table, listed[..count])
+  claim clock_after(table, start, count) <= start.delay + full_budget(table, listed[..count])
 
-  if count > 0 { progress_is_bounded(table, start, count - 1) }
+  if count > 0 { clock_is_bounded(table, start, count - 1) }
 }
 
 pub proof fn clock_never_goes_back(table: Table, start: Start, first: Int, last: Int) {
   require 0 <= first <= last
   decreases last
-  claim progress(table, start, first).clock <= progress(table, start, last).clock
+  claim clock_after(table, start, first) <= clock_after(table, start, last)
 
   if first < last { clock_never_goes_back(table, start, first, last - 1) }
 }
@@ -32,7 +30,7 @@ pub proof fn on_time_frame_takes_budgets(table: Table, start: Start, count: Int)
   decreases count
 
   claim if start.delay == 0 and start.took == table.tasks.map(task => task.budget) {
-    progress(table, start, count).clock == full_budget(table, listed[..count])
+    clock_after(table, start, count) == full_budget(table, listed[..count])
   }
 
   if count > 0 { on_time_frame_takes_budgets(table, start, count - 1) }
@@ -48,7 +46,7 @@ pub spec fn runs_within_budgets(table: Table, start: Start) -> Bool {
 // Either only critical tasks have run, or the rest of them can still end inside the frame.
 pub proof fn late_frame_catches_up(table: Table, start: Start, count: Int) {
   spec listed = listed_in(table, start.frame)
-  spec clock = progress(table, start, count).clock
+  spec clock = clock_after(table, start, count)
 
   require 0 <= count <= listed.size
   decreases count
@@ -70,14 +68,14 @@ pub proof fn fitting_frame_loses_nothing(table: Table, start: Start) {
   require start.frame >= 0
 
   claim if fits {
-    progress(table, start, listed.size).clock <= table.minor and every id in 0..table.tasks.size {
+    clock_after(table, start, listed.size) <= table.minor and every id in 0..table.tasks.size {
       times_shed(table, start, id, listed.size) == 0
         and times_late(table, start, id, listed.size) == 0
     }
   }
 
   if fits {
-    progress_is_bounded(table, start, listed.size)
+    clock_is_bounded(table, start, listed.size)
     prove every at in 0..listed.size { past_period(table, start, at) == 0 } by {
       clock_never_goes_back(table, start, at + 1, listed.size)
     }

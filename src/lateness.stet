@@ -2,14 +2,14 @@
 //
 // The worst begins with a frame that starts on time and uses its full budgets. The frames after it
 // shed their optional tasks, and each wins back the time that its critical budgets leave spare. A
-// late frame runs an optional task only if that can't lead to anything as bad.
-part bounds, holding, witnesses
+// late frame runs an optional task only if its budgets then let it recover.
+part bounds, witnesses
 
-import ./frame_time { clock_never_goes_back, progress_is_bounded }
+import ./frame_time { clock_never_goes_back, late_frame_catches_up, clock_is_bounded }
 import ./micros { Micros, Total }
 import ./rules {
-  Finish, Start, is_always_in_time, is_too_late, progress, tolerance, is_never_late, keeps_budgets,
-  listed_in, past_period, state_after,
+  Finish, Start, clock_after, is_always_in_time, is_never_late, keeps_budgets, listed_in,
+  past_period, state_after,
 }
 import ./schedule { Schedule, Table, TaskId, critical_budget, full_budget, is_sound }
 
@@ -37,7 +37,6 @@ pub spec fn can_happen(table: Table, id: Int, worst: Lateness) -> Bool {
 // Returns the most by which each task can finish past its period, by its id.
 pub fn worst_lateness(schedule: Schedule) -> List<Lateness> {
   claim result.size == schedule.table.tasks.size
-  claim every id, worst in result { worst.by == stated_lateness(schedule.table, id) }
 
   // No run within the budgets makes a task any later, or just as late from a lower frame.
   claim every id, worst in result { is_never_worse(schedule.table, id, worst) }
@@ -54,7 +53,6 @@ pub fn worst_lateness(schedule: Schedule) -> List<Lateness> {
   for number in 0..2 * table.frames.size {
     invariant worst.size == table.tasks.size
     invariant every task, each in worst { each.by == 0 or can_happen(table, task, each) }
-    invariant every task, each in worst { each.by == worst_before(table, task, number, 0) }
     invariant as_bound(delay) == latest_start(table, number)
     invariant every earlier in 0..number {
       covers(table, worst, earlier, listed_in(table, earlier).size)
@@ -65,7 +63,6 @@ pub fn worst_lateness(schedule: Schedule) -> List<Lateness> {
     for at, id in table.frames[position] {
       invariant worst.size == table.tasks.size
       invariant every task, each in worst { each.by == 0 or can_happen(table, task, each) }
-      invariant every task, each in worst { each.by == worst_before(table, task, number, at) }
       invariant full == full_budget(table, table.frames[position][..at])
       invariant critical == critical_budget(table, table.frames[position][..at])
       invariant every earlier in 0..number {

@@ -376,7 +376,7 @@ test "check passes a table whose late frame has time for all of its tasks" with 
   expect_check("major 20ms\n{tasks}\nframe a o\nframe a p", 0, output)
 }
 
-test "a task that fits is held back if it would break check's ok" with scenarios {
+test "a task that fits by itself is shed if it would break check's ok" with scenarios {
   schedule = """
     minor 10ms
     major 20ms

@@ -62,7 +62,7 @@ pub fn any_overbooked_case() -> Case {
 }
 
 // A run in which no task exceeds its budget. The critical budgets take up much of each frame, and
-// an optional task may come before them, so late frames often have to hold one back.
+// an optional task may come before them, so late frames often shed one for their sake.
 pub fn any_tight_case(length: Int) -> Case {
   var case = any_case(0)
   while case.tasks.count(task => task.is_critical) < 2 or case.tasks.size < 4 { case = any_case(0) }
@@ -161,54 +161,30 @@ fn Case.period_end(self, id: Int, frame: Int) -> i128? {
 }
 
 // Whether a late frame runs its optional task at position `at`, if its turn comes at `now`.
-// `stated` is what check says of each task, and it only has to stay true if no budget was exceeded.
-fn Case.has_time_for(
-  self,
-  frame: Int,
-  at: Int,
-  now: i128,
-  has_exceeded: Bool,
-  stated: [Worst],
-) -> Bool {
+fn Case.has_time_for(self, frame: Int, at: Int, now: i128) -> Bool {
   listed = @frames[frame % @frames.size]
-  var clock = now + @tasks[listed[at]].budget
-  if clock > i128(frame + 1) * @minor { return false }
-  if has_exceeded { return true }
-
-  // Play out the critical budgets alone, until they recover or have gone round many times.
-  for later in frame..frame + 6 * @frames.size {
-    for id in if later == frame { listed[at + 1..] } else { @frames[later % @frames.size][..] } {
-      deadline = @period_end(id, later) else continue
-      clock += @tasks[id].budget
-      if clock > deadline and clock - deadline >= stated[id].by { return false }
-    }
-
-    if clock <= i128(later + 1) * @minor { break }
+  var end = now + @tasks[listed[at]].budget
+  for id in listed[at + 1..] {
+    if @tasks[id].is_critical { end += @tasks[id].budget }
   }
 
-  true
+  end <= i128(frame + 1) * @minor
 }
 
 pub fn Case.model_report(self, is_fast: Bool) -> Text {
   minor = i128(@minor)
   var tasks = copy @tasks, lines = List<Text>(), overruns = List<i128>()
-  var now = i128(0), cause = 0, has_exceeded = false, quiet_since: Int? = none
-  stated = @model_worst()
+  var now = i128(0), cause = 0, quiet_since: Int? = none
   for frame in 0..@length {
     due = frame * minor
     now = max(now, due)
     delay = now - due
-    if delay == 0 {
-      cause = frame
-      has_exceeded = false
-    }
+    if delay == 0 { cause = frame }
 
     var ran = List<Text>(), shed = List<Text>()
     for at, id in @frames[frame % @frames.size] {
       edit task = tasks[id]
-      if delay > 0
-          and not task.is_critical
-          and not @has_time_for(frame, at, now, has_exceeded, stated) {
+      if delay > 0 and not task.is_critical and not @has_time_for(frame, at, now) {
         task.shed += 1
         shed.push(task.name)
         continue
@@ -216,7 +192,6 @@ pub fn Case.model_report(self, is_fast: Bool) -> Text {
 
       took = @recorded.get((frame, id)) else task.budget
       now += took
-      if took > task.budget { has_exceeded = true }
       task.ran += 1
       past = if @period_end(id, frame) is some(deadline) { now - deadline } else { 0 }
       task.late += Int(past > 0)
@@ -297,8 +272,7 @@ fn Case.worst_with(
 }
 
 pub fn Case.worst_in_run(self, frames: Int, took: fn(Int, Int) -> Int) -> List<Worst> {
-  stated = @model_worst()
-  @worst_with(frames, took, (frame, at, now) => @has_time_for(frame, at, now, false, stated))
+  @worst_with(frames, took, (frame, at, now) => @has_time_for(frame, at, now))
 }
 
 // Returns what check says of each task. For each minor frame, it tries a long run in which tasks

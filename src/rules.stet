@@ -1,13 +1,11 @@
 // What a frame and a run have to do, written as plainly as it can be. Only claims use this, so none
 // of it is built. It shares no code with the dispatcher that it judges.
-import ./lateness { stated_lateness }
 import ./micros { Micros }
-import ./schedule { Table, Task, TaskId }
+import ./schedule { Table, Task, TaskId, critical_budget }
 import ./timings { Timings }
 
 // A frame that's about to run. `delay` is how late it starts, and task `id` would take `took[id]`.
-// `has_exceeded` says whether a task has exceeded its budget in the overruns that delayed it.
-pub spec data Start { frame: Int, delay: Int, has_exceeded: Bool, took: List<Micros> }
+pub spec data Start { frame: Int, delay: Int, took: List<Micros> }
 
 // The major frame repeats forever.
 pub spec fn listed_in(table: Table, frame: Int) -> [TaskId] {
@@ -20,59 +18,26 @@ pub spec fn times_listed(table: Table, id: TaskId, frames: Int) -> Int {
   times_listed(table, id, frames - 1) + listed_in(table, frames - 1).count_of(id)
 }
 
-// The most that an optional task in a late frame may cause a critical one to be late by. That's
-// nothing, or else less than its "not ok" line says, so that the line's frame stays right too.
-pub spec fn tolerance(table: Table, id: Int) -> Int { max(stated_lateness(table, id) - 1, 0) }
-
-// Whether a critical task would be later than that, if a frame's tasks from position `at` on began
-// at `clock`, and from then on only critical tasks ran, each for its budget. `clock` is measured
-// from when the frame is due. This looks as far as the end of the second major frame.
-pub spec fn is_too_late(table: Table, frame: Int, at: Int, clock: Int) -> Bool {
-  decreases (2 * table.frames.size - frame, listed_in(table, frame).size - at)
-
-  if frame >= 2 * table.frames.size { return false }
-  id = listed_in(table, frame).get(at)
-    else return is_too_late(table, frame + 1, 0, clock - table.minor)
-
-  some(Task { budget, kind: :critical(period), .. }) =
-    table.tasks.get(id) else return is_too_late(table, frame, at + 1, clock)
-
-  period_end = (period - frame % table.frames.size % period) * table.minor
-  clock + budget > period_end + tolerance(table, id)
-    or is_too_late(table, frame, at + 1, clock + budget)
-}
-
-// How far a frame has got. `clock` is the time since it was due to start.
-pub spec data Progress { clock: Int, has_exceeded: Bool }
-
-// Whether the frame's task at position `at` is shed, if the frame has got that far by its turn.
-pub spec fn sheds(table: Table, start: Start, at: Int, before: Progress) -> Bool {
-  id = listed_in(table, start.frame).get(at) else return false
+// Whether the frame's task at position `at` is shed, if its turn comes at `clock`. That's measured
+// from when the frame was due to start.
+pub spec fn sheds(table: Table, start: Start, at: Int, clock: Int) -> Bool {
+  listed = listed_in(table, start.frame)
+  id = listed.get(at) else return false
   some(Task { budget, kind: :optional(_), .. }) = table.tasks.get(id) else return false
-  end = before.clock + budget
-  is_held_back =
-    not before.has_exceeded and is_too_late(table, start.frame % table.frames.size, at + 1, end)
-  start.delay > 0 and (end > table.minor or is_held_back)
+  start.delay > 0 and clock + budget + critical_budget(table, listed[at + 1..]) > table.minor
 }
 
-// How far the frame has got once its first `count` tasks have had their turns.
-pub spec fn progress(table: Table, start: Start, count: Int) -> Progress {
-  if count <= 0 {
-    return Progress { clock: start.delay, has_exceeded: start.has_exceeded }
-  }
-
-  before = progress(table, start, count - 1)
+// The time since the frame was due to start, once its first `count` tasks have had their turns.
+pub spec fn clock_after(table: Table, start: Start, count: Int) -> Int {
+  if count <= 0 { return start.delay }
+  before = clock_after(table, start, count - 1)
   id = listed_in(table, start.frame).get(count - 1) else return before
   if sheds(table, start, count - 1, before) { return before }
-  took = start.took.get(id) else 0
-  Progress {
-    clock: before.clock + took,
-    has_exceeded: before.has_exceeded or took > table.tasks[id].budget,
-  }
+  before + (start.took.get(id) else 0)
 }
 
 pub spec fn is_shed(table: Table, start: Start, at: Int) -> Bool {
-  sheds(table, start, at, progress(table, start, at))
+  sheds(table, start, at, clock_after(table, start, at))
 }
 
 // How often a task is shed, among the first `count` that the frame lists.
@@ -87,7 +52,7 @@ pub spec fn past_period(table: Table, start: Start, at: Int) -> Int {
   listed = listed_in(table, start.frame)
   id = listed.get(at) else return 0
   some(:critical(period)) = table.tasks.get(id)?.kind else return 0
-  finish = start.frame * table.minor + progress(table, start, at + 1).clock
+  finish = start.frame * table.minor + clock_after(table, start, at + 1)
   max(finish - (start.frame / period + 1) * period * table.minor, 0)
 }
 
@@ -101,7 +66,6 @@ pub spec fn times_late(table: Table, start: Start, id: Int, count: Int) -> Int {
 pub spec data State {
   frame: Int,
   lateness: Int,
-  has_exceeded: Bool,
   cause: Int,
   overruns: Int,
   worst_overrun: Int,
@@ -111,7 +75,7 @@ pub spec data State {
 }
 
 pub spec fn State.start(self, took: [Micros]) -> Start {
-  Start { frame: @frame, delay: @lateness, has_exceeded: @has_exceeded, took }
+  Start { frame: @frame, delay: @lateness, took }
 }
 
 // The state after one more frame, in which task `id` would take `took[id]`.
@@ -119,12 +83,10 @@ pub spec fn next_state(table: Table, state: State, took: [Micros]) -> State {
   listed = listed_in(table, state.frame)
   is_late = state.lateness > 0
   start = state.start(took)
-  end = progress(table, start, listed.size)
-  overrun = max(end.clock - table.minor, 0)
+  overrun = max(clock_after(table, start, listed.size) - table.minor, 0)
   State {
     frame: state.frame + 1,
     lateness: overrun,
-    has_exceeded: overrun > 0 and end.has_exceeded,
     cause: if overrun > 0 and not is_late { state.frame } else { state.cause },
     overruns: state.overruns + Int(overrun > 0),
     worst_overrun: max(state.worst_overrun, overrun),
@@ -183,7 +145,6 @@ pub spec fn state_after(table: Table, run: [List<Micros>]) -> State {
   State {
     frame: 0,
     lateness: 0,
-    has_exceeded: false,
     cause: 0,
     overruns: 0,
     worst_overrun: 0,

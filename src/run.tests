@@ -25,7 +25,9 @@ test "both modes print what a simple model does" (length: Length, is_fast: Bool)
   expect unaligned(real_report(case, is_fast)) == case.model_report(is_fast)
 }
 
-test "tasks are held back just where the model holds them back" (is_fast: Bool) {
+test "tasks are shed for the critical ones after them just where the model sheds them" (
+  is_fast: Bool,
+) {
   case = any_tight_case(40)
   expect unaligned(real_report(case, is_fast)) == case.model_report(is_fast)
 }

@@ -60,8 +60,8 @@ proof fn bound_is_reached(table: Table, frame: Int, at: Int, found: Lateness) {
     idle_run_is_on_time(table, frame)
     slowest_run_is_latest(table, frame)
     period_ends(table, frame, period)
-    progress_at_budgets(table, state_after(table, earlier).start(took), at + 1)
-    progress_at_budgets(table, state_after(table, earlier).start(took), listed.size)
+    clock_at_budgets(table, state_after(table, earlier).start(took), at + 1)
+    clock_at_budgets(table, state_after(table, earlier).start(took), listed.size)
     prove critical_budget(table, tasks) <= critical_budget(table, listed) <= table.minor
 
     // This is the finish that `can_happen` asks for.
@@ -77,7 +77,7 @@ proof fn idle_run_is_on_time(table: Table, frames: Int) {
   if frames > 0 {
     idle_run_is_on_time(table, frames - 1)
     start = state_after(table, idle_run(table, frames - 1)).start(table.tasks.map(_ => Micros(0)))
-    progress_at_budgets(table, start, listed_in(table, frames - 1).size)
+    clock_at_budgets(table, start, listed_in(table, frames - 1).size)
   }
 }
 
@@ -96,12 +96,8 @@ proof fn slowest_run_is_latest(table: Table, frames: Int) {
     slowest_run_is_latest(table, last)
     idle_run_is_on_time(table, last)
     count = listed_in(table, last).size
-    progress_at_budgets(
-      table,
-      state_after(table, idle_run(table, last)).start(budgets(table)),
-      count,
-    )
-    progress_at_budgets(
+    clock_at_budgets(table, state_after(table, idle_run(table, last)).start(budgets(table)), count)
+    clock_at_budgets(
       table,
       state_after(table, slowest_run(table, last)).start(critical_budgets(table)),
       count,
@@ -109,9 +105,9 @@ proof fn slowest_run_is_latest(table: Table, frames: Int) {
   }
 }
 
-proof fn progress_at_budgets(table: Table, start: Start, count: Int) {
+proof fn clock_at_budgets(table: Table, start: Start, count: Int) {
   spec listed = listed_in(table, start.frame)
-  spec spent = progress(table, start, count).clock - start.delay
+  spec spent = clock_after(table, start, count) - start.delay
 
   require 0 <= count <= listed.size
   decreases count
@@ -125,5 +121,5 @@ proof fn progress_at_budgets(table: Table, start: Start, count: Int) {
     spent == full_budget(table, listed[..count])
   }
 
-  if count > 0 { progress_at_budgets(table, start, count - 1) }
+  if count > 0 { clock_at_budgets(table, start, count - 1) }
 }

@@ -44,14 +44,14 @@ code=0
 [ "$code" = 1 ]
 [ "$(tail -n 1 verdict)" = 'not ok: a can finish 5ms past its period when minor frame 59999 uses its budgets' ]
 
-# 100,000 minor frames, where each late one has time for q, but has to hold p back for a.
+# 100,000 minor frames, where each late one has time for q, but has to shed p for a.
 awk 'BEGIN {
   print "minor 10ms\nmajor 1000s\ntask a critical 6ms every 10ms"
   print "task o optional 6ms\ntask p optional 3ms\ntask q optional 1ms"
   for (f = 0; f < 50000; f++) print "frame a o\nframe p q a"
-}' > held
-"$PROGRAM" check held > verdict 2> warnings
-"$PROGRAM" simulate held --frames 500000 --fast > report 2> warnings
+}' > crowded
+"$PROGRAM" check crowded > verdict 2> warnings
+"$PROGRAM" simulate crowded --frames 500000 --fast > report 2> warnings
 grep -Eq '^a +critical +500000 +0 +0$' report
 grep -Eq '^p +optional +0 +250000 +0$' report
 grep -Eq '^q +optional +250000 +0 +0$' report
