@@ -613,6 +613,55 @@ test "a frame's number alone is a frame line" with scenarios {
   })
 }
 
+const sense_and_log = """
+  minor 10ms
+  major 10ms
+  task sense critical 2ms every 10ms
+  task log optional 4ms
+  frame sense log
+  """
+
+test "replay warns of a trace that has lost its lines" with scenarios {
+  stdout = """
+    frames 0-1000: nothing overran
+
+    1,001 frames, no overruns
+    task   kind       ran  shed  late
+    sense  critical  1001     0     0
+    log    optional  1001     0     0
+
+    """
+  stderr = "cyclic: rig.trace: warning: the trace has only 2 of the run's 1,001 frames, "
+    + "and the rest took their budgets\n"
+  with_tool(() => {
+    write_file("s", sense_and_log)
+    write_file("rig.trace", "0 sense=1ms\n1000 sense=1ms\n")
+    expect run_command("replay s rig.trace --fast") == CommandResult { stdout, stderr }
+  })
+}
+
+test "replay warns of frames before the trace's first, and counts no comment or blank line"
+    with scenarios {
+  stdout = """
+    frame 0 at 0us: ran sense 2ms, log 4ms
+    frame 1 at 10ms: ran sense 2ms, log 4ms
+    frame 2 at 20ms: ran sense 2ms, log 4ms
+
+    3 frames, no overruns
+    task   kind      ran  shed  late
+    sense  critical    3     0     0
+    log    optional    3     0     0
+
+    """
+  stderr = "cyclic: -: warning: the trace has only 1 of the run's 3 frames, "
+    + "and the rest took their budgets\n"
+  with_tool(() => {
+    write_file("s", sense_and_log)
+    expect run_command("replay s -", input: "# the recorder started late\n\n2\n")
+      == CommandResult { stdout, stderr }
+  })
+}
+
 test "a mistake in a trace ends the report there, with no summary" with scenarios {
   with_tool(() => {
     expect run_command("replay kiln -", input: "0\n1 pid=1ms\n2") == CommandResult {
