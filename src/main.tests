@@ -786,6 +786,42 @@ test "however a file's lines end, none is lost: the run is refused, or its repor
   })
 }
 
+// What replay says of a trace that has only some of its run's frames.
+fn missing_frames(trace_name: Str, recorded: Int, frames: Int) -> Text {
+  "cyclic: {trace_name}: warning: the trace has only {recorded.with_commas()} of the run's "
+    + "{frames.with_commas()} frames, and the rest took their budgets\n"
+}
+
+test "replay warns exactly when its summary counts frames that the trace didn't have" (
+  length: Length,
+  is_fast: Bool,
+) with scenarios {
+  rarity = sim.one_of([1, 2, 10, 200])
+  var lines = List<Text>()
+  for frame in 0..length {
+    if frame < length - 1 and Sim.below(rarity) == 0 { continue }
+    lines.push("{frame}{sim.one_of(["", " sense=1ms", " sense=25ms"])}")
+  }
+
+  input = laid_out(lines.join("\n"), line_endings)
+  name = sim.one_of(["t", "-"])
+  command = "replay kiln {name}{if is_fast { " --fast" } else { "" }}"
+  with_tool(() => {
+    write_file("t", input)
+    result = run_command(command, input)
+    expect result.exit_code == 0
+    expect result.stdout.contains("\n\n{length.with_noun("frame", "frames")}, ")
+    expect result.stderr
+      == if lines.size < length { missing_frames(name, lines.size, length) } else { "" }
+
+    // A mistake leaves no summary to warn of.
+    write_file("t", input + "oops")
+    refused = run_command(command, input: input + "oops")
+    expect refused.exit_code == 1 and refused.stderr.lines().size == 1
+    expect refused.stderr.ends_with("but got 'oops'\n")
+  })
+}
+
 // Returns the time of each task that a plain report shows taking anything but its budget.
 fn spikes_in(report: Str, case: Case) -> Map<(Int, Int), Int> {
   var spikes = Map<(Int, Int), Int>()
