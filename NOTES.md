@@ -17,6 +17,7 @@
 14. A frame that starts on time runs all of its tasks.
 15. A late frame never starts an optional task unless the time that's left covers its budget and those of the critical tasks after it in that frame.
 16. Whatever their order, a late frame whose tasks keep to their budgets recovers, or else cuts the delay by all the time that its critical budgets leave spare.
+17. `replay` warns of missing frames exactly when its summary counts frames that the trace didn't have.
 
 ## Other rules
 - A frame that ends exactly on its deadline hasn't overrun. One that ends after it has, even if that's only because it started late.

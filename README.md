@@ -83,6 +83,10 @@ In random trials at two-thirds full, 30 tasks in 20 frames were always settled a
 
 A **trace** has a line for each frame that was recorded, in rising order, such as `3 sense=1.9ms log=21ms`. Frames are numbered from 0 at the start of the run, which ends with the last one in the trace. Tasks and frames that are left out take their budgets. `-` reads the trace from standard input. A trace with no frames is a mistake.
 
+If any frame from 0 to the last has no line, `replay` warns once on standard error, after the summary. The report and the exit code are the same either way. A line with only a frame's number counts as a frame. The example trace leaves some out, so it gets:
+
+    cyclic: examples/kiln.trace: warning: the trace has only 3 of the run's 10 frames, and the rest took their budgets
+
 On the **simulated clock**, each task takes its budget. With `--spike-every N`, one of every N frames is picked, and one of its tasks takes longer, by up to `--spike-up-to` or else one minor frame. The spike is lost if that frame is empty or that task is shed, so a table that's mostly idle gets fewer. The same `--seed` gives the same run.
 
 ## What's proved
@@ -109,6 +113,7 @@ These hold for every table and all timings, from the point where the files have 
 - Each frame runs once, in order. `--fast` jumps only over quiet frames, and reaches the same state as running them one by one. Their tasks count as having run.
 - A critical task has run exactly once in each of its periods that's over, and at most once in the current one. Those periods are counted in frames. By the clock it can still be late, if a task exceeds its budget or `check` says "not ok".
 - `replay` runs each frame that it reads from the trace, with the times that it read. It gives no summary unless it has read a frame and run it.
+- `replay` warns of missing frames exactly when its summary counts more frames than it read lines for. It does so once, after the summary.
 - `simulate` gives a summary only after running just as many frames as `--frames` asked for.
 - Each frame that overruns or starts late is passed to the report, and without `--fast`, so is every other. It comes with the right delay, overrun, shed tasks and task times.
 - The summary is given exact counts of each task's runs, sheds and late finishes.
@@ -120,7 +125,7 @@ These hold for every table and all timings, from the point where the files have 
 - Each frame has just the kept tasks that it had, in the same order. If the file lists every task, as a plan does, its frames stay as they are.
 - There's "no room" only if every way of spacing the placed tasks evenly overfills some frame. That the right task is named is only tested, and so is that the search settles ordinary work and doesn't give up.
 
-The proofs stop where the writer of the report, of `check`'s verdict or of the planned file is called, so they say nothing of the text that's printed. They're about calls that return, and don't rule out a panic.
+The proofs stop where the writer of the report, of that warning, of `check`'s verdict or of the planned file is called, so they say nothing of the text that's printed. They're about calls that return, and don't rule out a panic.
 
 ## What's only tested
 
@@ -129,7 +134,7 @@ The proofs stop where the writer of the report, of `check`'s verdict or of the p
 - The report's text and its printing, including the frame numbers in a `nothing overran` line.
 - Which table `plan` picks, that its placed tasks are evenly spaced, their order in a frame, and its failures other than "no room".
 - That `plan` prints the rest of the file as written, and that planning its output gives the same text.
-- The warnings, the reasons given for refusing a table, `check`'s overview, the text and order of its "not ok" lines, the options and the exit codes.
+- The text of the warning of missing frames, the other warnings, the reasons given for refusing a table, `check`'s overview, the text and order of its "not ok" lines, the options and the exit codes.
 
 Whole reports of `replay` and `simulate`, in both modes, are compared with those of a separate model, src/model.tests. Its tables, traces and options are generated, with minor frames from a microsecond up to thousands of years. The files are also tried with comments, blank lines and each kind of line ending. For `simulate`, the model is given the spikes that the plain report shows, and those are checked against the options. `check`'s verdict is compared with the worst of the model's runs, and with real runs within the budgets, on tables where optional tasks often have to make way for critical ones. `plan`'s output and failures are compared with those of src/plan_model.tests, which tries every choice, on small generated files.
 

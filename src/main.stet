@@ -9,7 +9,7 @@ import ./overview
 import ./planner { Obstacle }
 import ./rules { is_always_in_time, is_never_late }
 import ./run { Run }
-import ./schedule { Positive, Rejected, Schedule, Table, Task }
+import ./schedule { Count, Positive, Rejected, Schedule, Table, Task }
 import ./schedule_file
 import ./simulation { SpikeTooLong, Spikes }
 import ./timings { Timings }
@@ -158,9 +158,17 @@ fn replay(
     trace.Reader.read returned true and finished.dispatcher.frame > 0
   }
 
+  // After a summary, and only then, its count of frames is compared with the trace's frame lines.
+  claim warn_of_missing_frames.calls.size == Int(succeeds)
+  claim before warn_of_missing_frames(_, lines, frames) {
+    lines == trace.Reader.read.calls.count(call => call.result == true)
+      and any Run.finish(finished, _) returned _ { frames == finished.dispatcher.frame }
+  }
+
   var replayed = Run(checked, options.fast)
   var reader = trace.Reader(checked)
   var stretch = Timings(checked)
+  var recorded: Count = 0
   io.reader_or_stdin(file.path()).each_line(line => {
     // Each line is read, and if it has a frame, that's run with just the timings that it gave.
     claim trace.Reader.read(bytes: line) called
@@ -171,7 +179,10 @@ fn replay(
     }
 
     has_frame = reader.read(checked, line, edit stretch) catch e { fail refusal(file.text(), e) }
-    if has_frame { replayed.advance(stretch, print) }
+    if has_frame {
+      recorded += 1
+      replayed.advance(stretch, print)
+    }
   }) catch io.Error(e) {
     fail Failure.cannot_run("{e}")
   }
@@ -181,6 +192,17 @@ fn replay(
   }
 
   replayed.finish(print)
+  warn_of_missing_frames(file.text(), recorded, replayed.dispatcher.frame)
+}
+
+fn warn_of_missing_frames(file_name: Str, recorded: Count, frames: Count) {
+  claim complain.calls.size == Int(recorded < frames)
+
+  if recorded >= frames { return }
+  complain(
+    "{file_name}: warning: the trace has only {recorded.with_commas()} of the run's "
+      + "{frames.with_commas()} frames, and the rest took their budgets"
+  )
 }
 
 fn simulate(checked: Schedule, options: SimulateOptions, print: fn([u8]) fails Failure) {

@@ -15,6 +15,12 @@ fn with_tool(scene: fn()) {
   })
 }
 
+// What replay says of a trace that has only some of its run's frames.
+fn missing_frames(trace_name: Str, recorded: Int, frames: Int) -> Text {
+  "cyclic: {trace_name}: warning: the trace has only {recorded.with_commas()} of the run's "
+    + "{frames.with_commas()} frames, and the rest took their budgets\n"
+}
+
 test "check shows how full each frame is" with scenarios {
   stdout = """
     frame  critical  optional  tasks
@@ -138,7 +144,8 @@ test "check names each late task as it was declared, and the lowest frame of a t
 }
 
 test "a table that fails check for a late task can still be run" with scenarios {
-  command = each("simulate s --frames 4", "replay s -")
+  (command, warning) =
+    each(("simulate s --frames 4", ""), ("replay s -", missing_frames("-", 1, 4)))
   stdout = """
     frame 0 at 0us: ran o 25ms, a 2ms (17ms past its period); overran by 17ms
     frame 1 at 10ms: started 17ms late; ran a 2ms (9ms past its period); shed o because frame 0 overran; overran by 9ms
@@ -154,7 +161,7 @@ test "a table that fails check for a late task can still be run" with scenarios 
   stderr = "cyclic: s: warning: minor frame 0 overruns by 17ms if its tasks use their budgets\n"
   with_tool(() => {
     write_file("s", "minor 10ms\n{optional_first}")
-    expect run_command(command, input: "3") == CommandResult { stdout, stderr }
+    expect run_command(command, input: "3") == CommandResult { stdout, stderr: stderr + warning }
   })
 }
 
@@ -208,7 +215,8 @@ test "an optional task that has a period is shed like any other, and is never la
   with_tool(() => {
     tasks = "task sense critical 2ms every 10ms\ntask log optional 4ms every 10ms"
     write_file("s", "minor 10ms\nmajor 20ms\n{tasks}\nframe sense log\nframe sense log\n")
-    expect run_command("replay s -", input: "0 log=11ms\n2\n") == CommandResult { stdout }
+    expect run_command("replay s -", input: "0 log=11ms\n2\n")
+      == CommandResult { stdout, stderr: missing_frames("-", 2, 3) }
 
     later = run_command("replay s -", input: "0 log=13ms\n2\n").stdout
     expect later.contains("started 5ms late; ran sense 2ms; shed log because frame 0 overran;")
@@ -216,12 +224,12 @@ test "an optional task that has a period is shed like any other, and is never la
   })
 }
 
-// Expects a whole report, and no warning but those that check gives.
-fn expect_report(schedule: Str, report: Str, command: Str, input: Str = "") {
+// Expects a whole report, and no warning but those that check gives and then `warning`.
+fn expect_report(schedule: Str, report: Str, command: Str, input: Str = "", warning: Str = "") {
   with_tool(() => {
     write_file("s", schedule)
     expect run_command(command, input)
-      == CommandResult { stdout: "{report}\n", stderr: run_command("check s").stderr }
+      == CommandResult { stdout: "{report}\n", stderr: run_command("check s").stderr + warning }
   })
 }
 
@@ -271,7 +279,13 @@ test "an exact fit runs, and a microsecond more is shed" with scenarios {
     sense  critical    6     0     0
     log    optional    5     1     0
     """
-  expect_report(schedule, report, "replay s -", "0 log=12ms\n3 log=12.001ms\n5\n")
+  expect_report(
+    schedule,
+    report,
+    "replay s -",
+    "0 log=12ms\n3 log=12.001ms\n5\n",
+    missing_frames("-", 3, 6),
+  )
 }
 
 test "the tasks after a shed one still get their turns" with scenarios {
@@ -297,7 +311,7 @@ test "the tasks after a shed one still get their turns" with scenarios {
     small  optional    3     1     0
     tiny   optional    4     0     0
     """
-  expect_report(schedule, report, "replay s -", "0 a=6ms\n2 a=4ms\n3\n")
+  expect_report(schedule, report, "replay s -", "0 a=6ms\n2 a=4ms\n3\n", missing_frames("-", 3, 4))
 }
 
 test "a task is judged by its budget, and the earlier ones by what they took" with scenarios {
@@ -342,7 +356,13 @@ test "an overrun by a task that was let in doesn't break the series" with scenar
     a     critical    8     0     0
     o     optional    7     1     0
     """
-  expect_report(schedule, report, "replay s - --fast", "2 o=10ms\n3 o=12ms\n7\n")
+  expect_report(
+    schedule,
+    report,
+    "replay s - --fast",
+    "2 o=10ms\n3 o=12ms\n7\n",
+    missing_frames("-", 3, 8),
+  )
 }
 
 test "the fast mode prints a late frame that sheds nothing" with scenarios {
@@ -363,7 +383,7 @@ test "the fast mode prints a late frame that sheds nothing" with scenarios {
     o     optional    4     0     0
     a     critical    4     0     1
     """
-  expect_report(schedule, report, "replay s - --fast", "0 a=11ms\n3\n")
+  expect_report(schedule, report, "replay s - --fast", "0 a=11ms\n3\n", missing_frames("-", 2, 4))
 }
 
 test "check passes a table whose late frame has time for all of its tasks" with scenarios {
@@ -420,7 +440,13 @@ test "one spike doesn't leave a critical task late for good" with scenarios {
     o     optional   999     1     0
     a     critical  1000     0     1
     """
-  expect_report(schedule, report, "replay s - --fast", "1 o=8ms\n999\n")
+  expect_report(
+    schedule,
+    report,
+    "replay s - --fast",
+    "1 o=8ms\n999\n",
+    missing_frames("-", 2, 1000),
+  )
 }
 
 test "a critical task outranks an optional one that fits, before a spike and after it"
@@ -469,7 +495,13 @@ test "an exact fit ahead of a critical task runs, and a microsecond more is shed
     o     optional    4     1     0
     a     critical    5     0     2
     """
-  expect_report(schedule, report, "replay s -", "0 o=9ms\n2 o=9.001ms\n4\n")
+  expect_report(
+    schedule,
+    report,
+    "replay s -",
+    "0 o=9ms\n2 o=9.001ms\n4\n",
+    missing_frames("-", 3, 5),
+  )
 }
 
 test "time is left for a later critical task, however long its period is" with scenarios {
@@ -498,7 +530,7 @@ test "time is left for a later critical task, however long its period is" with s
     tail   optional    2     0     0
     log    optional    2     0     0
     """
-  expect_report(schedule, report, "replay s - --fast", "1 log=14ms\n3\n")
+  expect_report(schedule, report, "replay s - --fast", "1 log=14ms\n3\n", missing_frames("-", 2, 4))
 }
 
 test "a long optional task at the end of a frame doesn't stop it recovering" with scenarios {
@@ -562,8 +594,10 @@ test "replay reports what ran, what was shed and why" with scenarios {
 
     """
   with_tool(() => {
-    expect run_command("replay kiln trace") == CommandResult { stdout }
-    expect run_command("replay kiln -", input: kiln_trace) == CommandResult { stdout }
+    expect run_command("replay kiln trace")
+      == CommandResult { stdout, stderr: missing_frames("trace", 3, 10) }
+    expect run_command("replay kiln -", input: kiln_trace)
+      == CommandResult { stdout, stderr: missing_frames("-", 3, 10) }
   })
 }
 
@@ -684,7 +718,10 @@ test "a trace whose lines end with CR alone is refused, and not taken for one co
 
 test "simulate gives each task its budget, unless it's asked for spikes" with scenarios {
   with_tool(() => {
-    expect run_command("simulate kiln --frames 6") == run_command("replay kiln -", input: "5")
+    simulated = run_command("simulate kiln --frames 6")
+    expect simulated.stderr == ""
+    expect run_command("replay kiln -", input: "5")
+      == CommandResult { ..simulated, stderr: missing_frames("-", 1, 6) }
 
     spiky = "simulate kiln --frames 40 --spike-every 10 --spike-up-to 1s"
     expect run_command(spiky).stdout.contains("shed log because")
@@ -786,12 +823,6 @@ test "however a file's lines end, none is lost: the run is refused, or its repor
   })
 }
 
-// What replay says of a trace that has only some of its run's frames.
-fn missing_frames(trace_name: Str, recorded: Int, frames: Int) -> Text {
-  "cyclic: {trace_name}: warning: the trace has only {recorded.with_commas()} of the run's "
-    + "{frames.with_commas()} frames, and the rest took their budgets\n"
-}
-
 test "replay warns exactly when its summary counts frames that the trace didn't have" (
   length: Length,
   is_fast: Bool,
@@ -886,7 +917,8 @@ test "the fast mode gives each quiet stretch one line" with scenarios {
     plain = run_command("replay kiln trace").stdout.lines().map(line => "{line}\n")
     stdout = "frames 0-2: nothing overran\n{plain[3..7].join("")}"
       + "frames 7-9: nothing overran\n{plain[10..].join("")}"
-    expect run_command("replay kiln trace --fast") == CommandResult { stdout }
+    expect run_command("replay kiln trace --fast")
+      == CommandResult { stdout, stderr: missing_frames("trace", 3, 10) }
   })
 }
 
@@ -928,7 +960,8 @@ test "an overrun at the end of the longest run is placed and measured exactly" w
     """
   with_tool(() => {
     input = "9223372036854775803 log=17ms\n9223372036854775806"
-    expect run_command("replay kiln - --fast", input) == CommandResult { stdout }
+    expect run_command("replay kiln - --fast", input)
+      == CommandResult { stdout, stderr: missing_frames("-", 2, Int.max_value()) }
   })
 }
 

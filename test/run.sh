@@ -39,6 +39,11 @@ expect_text out usage
 expect_exit 0 "$PROGRAM" replay "$examples/kiln.schedule" - < "$examples/kiln.trace"
 expect_text out '10 frames, 3 overruns, the worst by 13ms, recovered'
 
+# The warning of missing frames follows the summary, even when the two streams share a file.
+"$PROGRAM" replay "$examples/kiln.schedule" - < "$examples/kiln.trace" > both 2>&1
+expect_text err "cyclic: -: warning: the trace has only 3 of the run's 10 frames"
+cat out err | cmp - both
+
 expect_exit 2 "$PROGRAM" replay "$examples/kiln.schedule" "$examples"
 
 # Output that's lost, whether at the end or partway through, isn't blamed on the input.
