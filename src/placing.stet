@@ -27,6 +27,9 @@ pub fn place(spare: [Micros], jobs: [Job], max_steps: Count) -> List<Spot> {
 
   claim if fails NoRoom(_) { has_no_way(spare, jobs) }
 
+  // It never gives up once it has found a way to place them all.
+  claim if find_first_way returned _ { succeeds }
+
   var search = Search(jobs.map(job => job.id + 1).max() else 0, max_steps)
   find_first_way(edit search, spare, jobs)
 

@@ -33,6 +33,12 @@ test "only a search uses steps" {
   expect offsets_for([4, 4], [(2, 2), (2, 2), (3, 2)], max_steps: 0) fails GaveUp {}
 }
 
+test "the steps can't run out between finding room for the last job and taking it" {
+  // That's 3 to begin, 12 to pick the job and 1 to look at its frame.
+  var search = Search(1, max_steps: 16)
+  expect search.find_way([4, 4], jobs_of([(3, 2)])) == [1, 4]
+}
+
 test "a job that's too long to fit beside those in every frame takes next to no search" {
   pairs = [(20, 1)] + List.filled(24, (10, 10)) + [(85, 100)]
   expect offsets_for(List.filled(100, Micros(100)), pairs, max_steps: 1000) fails NoRoom {
@@ -101,6 +107,24 @@ test "the answer is that of a plain search through every choice" (is_even: Bool)
       }
 
       panic("there's no way to place them")
+    }
+  }
+}
+
+test "wherever the steps run out, jobs that a way was found for get spots that fit" (seed: u8) {
+  size = sim.one_of([2, 4, 6, 12])
+  spare = List.filled_by(size, _ => Micros(10 + Sim.below(3)))
+  periods = [1, 2, 2, 3, 4, 6].filter(period => size % period == 0)
+  var pairs = List.filled_by(4 + Sim.below(6), _ => (1 + Sim.below(7), sim.one_of(periods)))
+  pairs.sort()
+  jobs = jobs_of(pairs)
+  for steps in Int(seed % 16)..1500 by 16 {
+    var search = Search(jobs.size, steps)
+    find_first_way(edit search, spare, jobs) catch _ { continue }
+    offsets = offsets_for(spare, pairs, steps)
+    for frame, time in spare {
+      expect jobs.sum(job => if frame % job.period == offsets[job.id] { job.budget } else { 0 })
+        <= time
     }
   }
 }

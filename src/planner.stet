@@ -36,6 +36,9 @@ pub fn plan(draft: Draft, steps: Count = max_steps) -> Schedule {
   // There's "no room" only if each way of spacing the placed tasks evenly overfills some frame.
   claim if fails Obstacle.no_room(_) { has_no_even_table(draft) }
 
+  // Once the tasks have their spots, there's a plan.
+  claim if place returned _ { succeeds }
+
   kept = kept_table(draft)
   spare = spare_time(kept)
   jobs = jobs_in_turn(kept)
