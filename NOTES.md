@@ -18,6 +18,7 @@
 15. A late frame never starts an optional task unless the time that's left covers its budget and those of the critical tasks after it in that frame.
 16. Whatever their order, a late frame whose tasks keep to their budgets recovers, or else cuts the delay by all the time that its critical budgets leave spare.
 17. `replay` warns of missing frames exactly when its summary counts frames that the trace didn't have.
+18. `plan` never gives up once it has found a table that fits.
 
 ## Other rules
 - A frame that ends exactly on its deadline hasn't overrun. One that ends after it has, even if that's only because it started late.
@@ -40,5 +41,6 @@
 - `plan` keeps a task that any `frame` line lists, even if it isn't evenly spaced, and never adds it to another frame. It places all the others, each in the same frame of every period.
 - `plan` reports every period that's broken, but only the lowest overfull frame. That frame is "already overfull" even if its critical budgets alone don't fit, which `check` words differently.
 - The time that "the tasks need" counts a kept task each time that it's listed, and a placed one once for each of its periods.
-- `plan` gives up by counting steps, and never by the clock. It gives up rather than print a table, or name a task, that might not be the one that its rules pick.
+- `plan` gives up by counting steps, and never by the clock. It gives up rather than name a task that might not be the one that its rules pick.
+- If the steps run out after a table has been found, the choices that were settled stand, and a task whose choice can't be settled stays where the latest table had it.
 - `plan` drops the CRs at the end of a line. It keeps a byte-order mark, blank lines, and each comment's bytes in any encoding. A frame line that gains a task loses its indentation.

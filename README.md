@@ -73,11 +73,15 @@ If there's no plan, nothing is printed on standard output. Mistakes and broken p
 | minor frame 2 is already overfull | That's the lowest frame that its kept tasks overfill. |
 | the tasks need 45ms of each 40ms major frame | Their total is too much. |
 | no room for pid at even spacing | That's the first task, in turn, that can't be placed however the earlier ones choose. |
-| gave up | The search reached its limit, so a table may or may not exist. |
+| gave up | The search reached its limit before it found any table, so one may or may not exist. |
 
 **The limit** is 2,000,000,000 steps, where a step is about one look at one frame or task. That takes two or three seconds, and a file gets the same answer on any machine. No steps are used if each task's first choice fits.
 
-In random trials at two-thirds full, 30 tasks in 20 frames were always settled at once. So were 200 tasks in 1,000 frames, unless many had long budgets: where dozens each took a third of a frame or more, some mixes often gave up. Writing the longest tasks into the frames by hand leaves it less to search.
+If the steps run out after it has found an evenly spaced table that fits, but before it has settled every choice, `plan` prints a table that fits and exits with 0. All the other rules apply to that table, and it warns on standard error:
+
+    cyclic: rig.draft: warning: this table fits, but may not be the preferred one
+
+In random trials at two-thirds full, 30 tasks in 20 frames were always settled at once. So were 200 tasks in 1,000 frames, unless some had long budgets. A few long tasks, and not only dozens, can use up the steps, so that `plan` warns, or gives up if it has found no table. Writing the longest tasks into the frames by hand leaves it less to search.
 
 ## Timings
 
@@ -123,7 +127,8 @@ These hold for every table and all timings, from the point where the files have 
 - It has the file's own tasks and frame lengths, and every task is in some frame.
 - In each frame, all the budgets together fit. So no frame overruns, and no task is late, in a run where none exceeds its budget.
 - Each frame has just the kept tasks that it had, in the same order. If the file lists every task, as a plan does, its frames stay as they are.
-- There's "no room" only if every way of spacing the placed tasks evenly overfills some frame. That the right task is named is only tested, and so is that the search settles ordinary work and doesn't give up.
+- There's "no room" only if every way of spacing the placed tasks evenly overfills some frame. That the right task is named is only tested, and so is that the search settles ordinary work.
+- Once the search has come back with a way to place every task, `plan` doesn't give up. That it comes back as soon as it has one is only tested.
 
 The proofs stop where the writer of the report, of that warning, of `check`'s verdict or of the planned file is called, so they say nothing of the text that's printed. They're about calls that return, and don't rule out a panic.
 
@@ -132,7 +137,7 @@ The proofs stop where the writer of the report, of that warning, of `check`'s ve
 - Reading the two kinds of file. That includes telling a trace's frame lines from comments and blank lines, and matching its times to its tasks.
 - Where the simulated spikes fall, how long they are, and that each one reaches the loop.
 - The report's text and its printing, including the frame numbers in a `nothing overran` line.
-- Which table `plan` picks, that its placed tasks are evenly spaced, their order in a frame, and its failures other than "no room".
+- Which table `plan` picks, when it warns that this may not be the preferred one, that its placed tasks are evenly spaced, their order in a frame, and its failures other than "no room".
 - That `plan` prints the rest of the file as written, and that planning its output gives the same text.
 - The text of the warning of missing frames, the other warnings, the reasons given for refusing a table, `check`'s overview, the text and order of its "not ok" lines, the options and the exit codes.
 
@@ -140,4 +145,4 @@ Whole reports of `replay` and `simulate`, in both modes, are compared with those
 
 ## What's checked at run time
 
-Indexes and overflow, wherever they aren't proved safe, and that the loop is never asked to run to a frame that's already over. Before `plan` prints anything, it checks that each period is kept, and that the text reads back as the table that it planned. A failed check is a bug, and ends the program with exit code 101.
+Indexes and overflow, wherever they aren't proved safe, and that the loop is never asked to run to a frame that's already over. Before `plan` prints anything, it checks that each task that it places fits its frames, that each period is kept, and that the text reads back as the table that it planned. A failed check is a bug, and ends the program with exit code 101.

@@ -93,10 +93,15 @@ fn plan(file: cli.File, print: fn([u8]) fails Failure) {
     }
   }
 
-  filled = schedule_file.fill_in(bytes, planned.table)
+  table = planned.schedule.table
+  filled = schedule_file.fill_in(bytes, table)
   read_back = schedule_file.parse(filled) catch _ { panic("a planned file has no mistakes") }
-  if read_back != planned.table { panic("a planned file reads back as its table") }
-  warn(file, planned.table)
+  if read_back != table { panic("a planned file reads back as its table") }
+  warn(file, table)
+  if not planned.is_preferred {
+    complain("{file.text()}: warning: this table fits, but may not be the preferred one")
+  }
+
   print(filled)
 }
 

@@ -1,10 +1,13 @@
 // Has jobs choose their offsets in turn.
 import ./micros { Micros }
 import ./schedule { Count }
-import ./search { Search }
+import ./search { GaveUp, Search }
 import ./spacing { Job, has_no_way, is_way, load, rooms }
 
 pub data Spot { job: Job, offset: Size }
+
+// `is_preferred` is false if the steps ran out before each job's choice was settled.
+pub data Placement { spots: List<Spot>, is_preferred: Bool }
 
 pub spec fn taken(spots: [Spot], frame: Int) -> Int {
   spots.sum(spot => spot.job.share(spot.offset, frame))
@@ -18,11 +21,12 @@ pub spec fn is_within(spare: [Micros], spots: [Spot]) -> Bool {
 // The first job that can't be placed, however the earlier ones choose.
 pub data NoRoom { job: Job }
 
-// Each job takes the offset that it most prefers, of those that leave a way to place the rest.
+// Each job takes the offset that it most prefers, of those that leave a way to place the rest. If
+// the steps run out before that's settled, it takes its offset in the latest way that was found.
 // Steps are counted only in a search, so jobs that all get their first choice never give up.
-pub fn place(spare: [Micros], jobs: [Job], max_steps: Count) -> List<Spot> {
+pub fn place(spare: [Micros], jobs: [Job], max_steps: Count) -> Placement {
   claim if succeeds {
-    result.map(spot => spot.job) == jobs and is_within(spare, result)
+    result.spots.map(spot => spot.job) == jobs and is_within(spare, result.spots)
   }
 
   claim if fails NoRoom(_) { has_no_way(spare, jobs) }
@@ -33,18 +37,22 @@ pub fn place(spare: [Micros], jobs: [Job], max_steps: Count) -> List<Spot> {
   var search = Search(jobs.map(job => job.id + 1).max() else 0, max_steps)
   find_first_way(edit search, spare, jobs)
 
-  var left = copy spare, spots = List<Spot>()
+  var left = copy spare, spots = List<Spot>(), is_preferred = true
   for turn, job in jobs {
     invariant every spot in spots { spot.offset < spot.job.period <= spare.size }
     invariant left.size == spare.size
       and every frame, time in left { time == spare[frame] - taken(spots, frame) }
 
-    offset = choose(edit search, left, job, jobs[turn + 1..])
+    offset = choose(edit search, left, job, jobs[turn + 1..]) catch GaveUp(_) {
+      is_preferred = false
+      search.offsets[job.id]
+    }
+
     job.reserve(edit left, offset)
     spots.push(Spot { job, offset })
   }
 
-  spots
+  Placement { spots, is_preferred }
 }
 
 // Adds one job at a time, and moves the earlier ones only if it doesn't fit beside them.
@@ -80,7 +88,7 @@ fn find_first_way(edit search: Search, spare: [Micros], jobs: [Job]) {
 
 // The search's offsets are a way to place this job and the rest, and it leaves them as one.
 fn choose(edit search: Search, spare: [Micros], job: Job, rest: [Job]) -> Size {
-  claim if succeeds { job.period <= spare.size }
+  claim job.period <= spare.size
 
   var room: List<Int> = rooms(spare, job.period).map(time => Int(time))
   loop {

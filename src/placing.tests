@@ -1,5 +1,4 @@
 import sim
-import ./search { GaveUp }
 
 const plenty = 10_000_000
 
@@ -8,8 +7,11 @@ fn jobs_of(pairs: [(Int, Int)]) -> List<Job> {
   List.filled_by(pairs.size, id => Job { id, budget: pairs[id].0, period: pairs[id].1 })
 }
 
+// Expects the choices to be settled.
 fn offsets_for(spare: [Micros], pairs: [(Int, Int)], max_steps: Int = plenty) -> List<Size> {
-  place(spare, jobs_of(pairs), max_steps).map(spot => spot.offset)
+  placement = place(spare, jobs_of(pairs), max_steps)
+  expect placement.is_preferred
+  placement.spots.map(spot => spot.offset)
 }
 
 test "a job prefers the offset whose fullest frame is least full, and then the earliest" {
@@ -121,7 +123,9 @@ test "wherever the steps run out, jobs that a way was found for get spots that f
   for steps in Int(seed % 16)..1500 by 16 {
     var search = Search(jobs.size, steps)
     find_first_way(edit search, spare, jobs) catch _ { continue }
-    offsets = offsets_for(spare, pairs, steps)
+    placement = place(spare, jobs, steps)
+    offsets = placement.spots.map(spot => spot.offset)
+    if placement.is_preferred { expect offsets == offsets_for(spare, pairs) }
     for frame, time in spare {
       expect jobs.sum(job => if frame % job.period == offsets[job.id] { job.budget } else { 0 })
         <= time

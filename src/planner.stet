@@ -22,16 +22,21 @@ pub type Obstacle =
   | no_room(task: TaskId)
   | gave_up(steps: Count)
 
+// `is_preferred` is false if the steps ran out before the preferred table was settled.
+pub data Plan { schedule: Schedule, is_preferred: Bool }
+
 // Fails with Rejected for broken periods, and otherwise with the first Obstacle that applies.
-pub fn plan(draft: Draft, steps: Count = max_steps) -> Schedule {
+pub fn plan(draft: Draft, steps: Count = max_steps) -> Plan {
   // A plan has the draft's tasks, each in some frame. The kept ones are just where they were.
-  claim if succeeds { fills_in(draft, result.table) }
+  claim if succeeds { fills_in(draft, result.schedule.table) }
 
   // Each frame's budgets all fit, so no task is late in a run that keeps to them.
-  claim if succeeds { all_fit(result.table) and is_never_late(result.table) }
+  claim if succeeds {
+    all_fit(result.schedule.table) and is_never_late(result.schedule.table)
+  }
 
   // A draft that lists all of its tasks, as a plan does, stays as it is.
-  claim if succeeds and is_complete(draft) { result.table.frames == draft.frames }
+  claim if succeeds and is_complete(draft) { result.schedule.table.frames == draft.frames }
 
   // There's "no room" only if each way of spacing the placed tasks evenly overfills some frame.
   claim if fails Obstacle.no_room(_) { has_no_even_table(draft) }
@@ -46,18 +51,19 @@ pub fn plan(draft: Draft, steps: Count = max_steps) -> Schedule {
   if needed > i128(kept.minor) * kept.frames.size { fail Obstacle.too_much_work(needed) }
 
   proof no_way_means_no_table(draft, kept, spare, jobs)
-  var spots = place(spare, jobs, steps) catch e {
+  placement = place(spare, jobs, steps) catch e {
     fail match e {
       NoRoom(no_room) => Obstacle.no_room(no_room.job.id)
       GaveUp(_) => Obstacle.gave_up(steps)
     }
   }
 
-  spots.sort_by(spot => spot.job.id)
+  spots = placement.spots.sorted_by(spot => spot.job.id)
   table = with_spots(kept, spots)
   proof spots_fill_in(draft, kept, spare, spots, table)
   proof fitting_table_is_never_late(table)
-  Schedule(table) catch _ { panic("a planned table passes the check") }
+  checked = Schedule(table) catch _ { panic("a planned table passes the check") }
+  Plan { schedule: checked, is_preferred: placement.is_preferred }
 }
 
 // Returns the table of just the kept tasks.

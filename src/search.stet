@@ -37,6 +37,7 @@ pub fn Search.put_first(edit self, job: Job) {
 }
 
 // If the jobs all fit, this sets their `offsets` and returns the time that they leave spare.
+// Otherwise, or if it gives up, it leaves `offsets` as they were.
 pub fn Search.find_way(edit self, spare: [Micros], jobs: [Job]) -> List<Micros>? {
   claim if succeeds and result is none { has_no_way(spare, jobs) }
 
@@ -61,9 +62,10 @@ fn Search.place_all(edit self, edit spare: [Micros], edit open: List<Job>) -> Ou
     spare == old spare and open == old open and has_no_way(old spare, old open)
   }
 
+  at = open.find_max_by(job => @dead_ends[job.id]) else return :found
+
   // This also bounds the recursion's depth, by the square root of the limit on steps.
   @spend(10 + 2 * open.size)
-  at = open.find_max_by(job => @dead_ends[job.id]) else return :found
   job = open[at]
   latest = @offsets[job.id]
   var tries = 0
@@ -87,7 +89,8 @@ fn Search.place_all(edit self, edit spare: [Micros], edit open: List<Job>) -> Ou
     tries += 1
     if tries == 2 and @rules_out(spare, open) { return :no_way }
 
-    @spend(2 * spare.size / job.period)
+    // If the last job fits, a way has been found, and it's too late to give up.
+    if open.size > 1 { @spend(2 * spare.size / job.period) }
     job.reserve(edit spare, offset)
     _ = open.remove(at)
     spec left = spare
