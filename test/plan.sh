@@ -98,6 +98,11 @@ awk 'BEGIN {
 }' > draft
 expect_some_table
 
+# The same tasks in the most frames.
+sed 's/^major .*/major 1000s/' draft > longer
+mv longer draft
+expect_some_table
+
 # The budgets add up to two whole frames. They are even and a frame is odd, so there is no
 # way, but the search would have to try them all to tell.
 awk 'BEGIN {
