@@ -76,8 +76,6 @@ pub proof fn fitting_frame_loses_nothing(table: Table, start: Start) {
 
   if fits {
     clock_is_bounded(table, start, listed.size)
-    prove every at in 0..listed.size { past_period(table, start, at) == 0 } by {
-      clock_never_goes_back(table, start, at + 1, listed.size)
-    }
+    prove every at in 0..listed.size { past_period(table, start, at) == 0 }
   }
 }

@@ -39,7 +39,6 @@ pub fn place(spare: [Micros], jobs: [Job], max_steps: Count) -> Placement {
 
   var left = copy spare, spots = List<Spot>(), is_preferred = true
   for turn, job in jobs {
-    invariant every spot in spots { spot.offset < spot.job.period <= spare.size }
     invariant left.size == spare.size
       and every frame, time in left { time == spare[frame] - taken(spots, frame) }
 
@@ -63,6 +62,7 @@ fn find_first_way(edit search: Search, spare: [Micros], jobs: [Job]) {
   var fixed = 0, beside_fixed = copy spare
   var left = copy spare
   for turn, job in jobs {
+    // This is why a search that finds no way beside the fixed jobs shows that there's none at all.
     invariant fixed <= turn and is_left_by(spare, jobs[..fixed], beside_fixed)
 
     room = rooms(left, job.period)

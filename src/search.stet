@@ -81,6 +81,7 @@ fn Search.place_all(edit self, edit spare: [Micros], edit open: List<Job>) -> Ou
     offset = if turn == 0 { latest } else if turn <= latest { turn - 1 } else { turn }
     @spend(spare.size / job.period)
     if not job.fits(spare, offset) {
+      // No way has this offset, since one of its frames is too full already.
       proof ruled_out_by_a_frame(old spare, old open, at, offset)
       continue
     }
