@@ -37,6 +37,7 @@
 - Every command warns, on standard error, of a frame whose full budgets don't fit, a task that's in no frame, and critical budgets that fill every frame.
 - A trace can't time a task twice in a frame, or in a frame that doesn't list it. It's run as it's read, so a mistake ends the report partway, with no summary.
 - A trace with no frame line is a mistake, even if it has comments or blank lines. A line with only a frame's number is a frame line.
+- The warning of missing frames counts the frames before the trace's first line too. It may still be printed if the summary couldn't be written.
 - Spikes fall on any frame. One that falls on an empty frame, on a shed task or past the end of the run has no effect.
 - `plan` keeps a task that any `frame` line lists, even if it isn't evenly spaced, and never adds it to another frame. It places all the others, each in the same frame of every period.
 - `plan` reports every period that's broken, but only the lowest overfull frame. That frame is "already overfull" even if its critical budgets alone don't fit, which `check` words differently.
