@@ -3,9 +3,18 @@ import sim
 import server/scenarios { CommandResult, run_command, start_command, write_file }
 import ./layout { laid_out, line_endings }
 import ./model { Case, any_case, any_overbooked_case, any_time, shown, unaligned }
+import ./reports { Length, expect_model_reports, missing_frames }
 
 const kiln: [u8] = embed "../examples/kiln.schedule"
 const kiln_trace: [u8] = embed "../examples/kiln.trace"
+
+pub const sense_and_log = """
+  minor 10ms
+  major 10ms
+  task sense critical 2ms every 10ms
+  task log optional 4ms
+  frame sense log
+  """
 
 pub fn with_tool(scene: fn()) {
   scenarios.run(main, autostart: false, () => {
@@ -13,12 +22,6 @@ pub fn with_tool(scene: fn()) {
     write_file("trace", kiln_trace)
     scene()
   })
-}
-
-// What replay says of a trace that has only some of its run's frames.
-fn missing_frames(trace_name: Str, recorded: Int, frames: Int) -> Text {
-  "cyclic: {trace_name}: warning: the trace has only {recorded.with_commas()} of the run's "
-    + "{frames.with_commas()} frames, and the rest took their budgets\n"
 }
 
 test "check shows how full each frame is" with scenarios {
@@ -200,192 +203,6 @@ test "an optional task has to keep a period that it's given" with scenarios {
   })
 }
 
-test "an optional task that has a period is shed like any other, and is never late" with scenarios {
-  stdout = """
-    frame 0 at 0us: ran sense 2ms, log 11ms; overran by 3ms
-    frame 1 at 10ms: started 3ms late; ran sense 2ms, log 4ms; recovered
-    frame 2 at 20ms: ran sense 2ms, log 4ms
-
-    3 frames, 1 overrun, the worst by 3ms, recovered
-    task   kind      ran  shed  late
-    sense  critical    3     0     0
-    log    optional    3     0     0
-
-    """
-  with_tool(() => {
-    tasks = "task sense critical 2ms every 10ms\ntask log optional 4ms every 10ms"
-    write_file("s", "minor 10ms\nmajor 20ms\n{tasks}\nframe sense log\nframe sense log\n")
-    expect run_command("replay s -", input: "0 log=11ms\n2\n")
-      == CommandResult { stdout, stderr: missing_frames("-", 2, 3) }
-
-    later = run_command("replay s -", input: "0 log=13ms\n2\n").stdout
-    expect later.contains("started 5ms late; ran sense 2ms; shed log because frame 0 overran;")
-    expect later.ends_with("log    optional    2     1     0\n")
-  })
-}
-
-// Expects a whole report, and no warning but those that check gives and then `warning`.
-fn expect_report(schedule: Str, report: Str, command: Str, input: Str = "", warning: Str = "") {
-  with_tool(() => {
-    write_file("s", schedule)
-    expect run_command(command, input)
-      == CommandResult { stdout: "{report}\n", stderr: run_command("check s").stderr + warning }
-  })
-}
-
-test "a late frame runs an optional task that fits" with scenarios {
-  schedule = """
-    minor 10ms
-    major 20ms
-    task a critical 6ms every 10ms
-    task o optional 6ms
-    task p optional 1ms
-    frame a o
-    frame a p
-    """
-  report = """
-    frame 0 at 0us: ran a 6ms, o 6ms; overran by 2ms
-    frame 1 at 10ms: started 2ms late; ran a 6ms, p 1ms; recovered
-    frame 2 at 20ms: ran a 6ms, o 6ms; overran by 2ms
-    frame 3 at 30ms: started 2ms late; ran a 6ms, p 1ms; recovered
-
-    4 frames, 2 overruns, the worst by 2ms, recovered
-    task  kind      ran  shed  late
-    a     critical    4     0     0
-    o     optional    2     0     0
-    p     optional    2     0     0
-    """
-  expect_report(schedule, report, "simulate s --frames 4")
-}
-
-test "an exact fit runs, and a microsecond more is shed" with scenarios {
-  schedule = """
-    minor 10ms
-    major 10ms
-    task sense critical 2ms every 10ms
-    task log optional 4ms
-    frame sense log
-    """
-  report = """
-    frame 0 at 0us: ran sense 2ms, log 12ms; overran by 4ms
-    frame 1 at 10ms: started 4ms late; ran sense 2ms, log 4ms; recovered
-    frame 2 at 20ms: ran sense 2ms, log 4ms
-    frame 3 at 30ms: ran sense 2ms, log 12.001ms; overran by 4.001ms
-    frame 4 at 40ms: started 4.001ms late; ran sense 2ms; shed log because frame 3 overran; recovered
-    frame 5 at 50ms: ran sense 2ms, log 4ms
-
-    6 frames, 2 overruns, the worst by 4.001ms, recovered
-    task   kind      ran  shed  late
-    sense  critical    6     0     0
-    log    optional    5     1     0
-    """
-  expect_report(
-    schedule,
-    report,
-    "replay s -",
-    "0 log=12ms\n3 log=12.001ms\n5\n",
-    missing_frames("-", 3, 6),
-  )
-}
-
-test "the tasks after a shed one still get their turns" with scenarios {
-  schedule = """
-    minor 10ms
-    major 10ms
-    task a critical 2ms every 10ms
-    task big optional 5ms
-    task small optional 2ms
-    task tiny optional 1ms
-    frame a big small tiny
-    """
-  report = """
-    frame 0 at 0us: ran a 6ms, big 5ms, small 2ms, tiny 1ms; overran by 4ms
-    frame 1 at 10ms: started 4ms late; ran a 2ms, small 2ms, tiny 1ms; shed big because frame 0 overran; recovered
-    frame 2 at 20ms: ran a 4ms, big 5ms, small 2ms, tiny 1ms; overran by 2ms
-    frame 3 at 30ms: started 2ms late; ran a 2ms, big 5ms, tiny 1ms; shed small because frame 2 overran; recovered
-
-    4 frames, 2 overruns, the worst by 4ms, recovered
-    task   kind      ran  shed  late
-    a      critical    4     0     0
-    big    optional    3     1     0
-    small  optional    3     1     0
-    tiny   optional    4     0     0
-    """
-  expect_report(schedule, report, "replay s -", "0 a=6ms\n2 a=4ms\n3\n", missing_frames("-", 3, 4))
-}
-
-test "a task is judged by its budget, and the earlier ones by what they took" with scenarios {
-  schedule = """
-    minor 10ms
-    major 10ms
-    task a critical 4ms every 10ms
-    task o optional 4ms
-    frame a o
-    """
-  report = """
-    frame 0 at 0us: ran a 4ms, o 9ms; overran by 3ms
-    frame 1 at 10ms: started 3ms late; ran a 2ms, o 1ms; recovered
-    frame 2 at 20ms: ran a 4ms, o 9ms; overran by 3ms
-    frame 3 at 30ms: started 3ms late; ran a 4ms; shed o because frame 2 overran; recovered
-
-    4 frames, 2 overruns, the worst by 3ms, recovered
-    task  kind      ran  shed  late
-    a     critical    4     0     0
-    o     optional    3     1     0
-    """
-  expect_report(schedule, report, "replay s -", "0 o=9ms\n1 a=2ms o=1ms\n2 o=9ms\n3 o=1ms\n")
-}
-
-test "an overrun by a task that was let in doesn't break the series" with scenarios {
-  schedule = """
-    minor 10ms
-    major 10ms
-    task a critical 2ms every 10ms
-    task o optional 3ms every 10ms
-    frame a o
-    """
-  report = """
-    frames 0-1: nothing overran
-    frame 2 at 20ms: ran a 2ms, o 10ms; overran by 2ms
-    frame 3 at 30ms: started 2ms late; ran a 2ms, o 12ms; overran by 6ms
-    frame 4 at 40ms: started 6ms late; ran a 2ms; shed o because frame 2 overran; recovered
-    frames 5-7: nothing overran
-
-    8 frames, 2 overruns, the worst by 6ms, recovered
-    task  kind      ran  shed  late
-    a     critical    8     0     0
-    o     optional    7     1     0
-    """
-  expect_report(
-    schedule,
-    report,
-    "replay s - --fast",
-    "2 o=10ms\n3 o=12ms\n7\n",
-    missing_frames("-", 3, 8),
-  )
-}
-
-test "the fast mode prints a late frame that sheds nothing" with scenarios {
-  schedule = """
-    minor 10ms
-    major 10ms
-    task o optional 1ms
-    task a critical 2ms every 10ms
-    frame o a
-    """
-  report = """
-    frame 0 at 0us: ran o 1ms, a 11ms (2ms past its period); overran by 2ms
-    frame 1 at 10ms: started 2ms late; ran o 1ms, a 2ms; recovered
-    frames 2-3: nothing overran
-
-    4 frames, 1 overrun, the worst by 2ms, recovered
-    task  kind      ran  shed  late
-    o     optional    4     0     0
-    a     critical    4     0     1
-    """
-  expect_report(schedule, report, "replay s - --fast", "0 a=11ms\n3\n", missing_frames("-", 2, 4))
-}
-
 test "check passes a table whose late frame has time for all of its tasks" with scenarios {
   tasks = "task a critical 6ms every 10ms\ntask o optional 6ms\ntask p optional 1ms"
   output = """
@@ -394,169 +211,6 @@ test "check passes a table whose late frame has time for all of its tasks" with 
     ok: 2 minor frames of 10ms. The critical budgets fit, and each critical task is listed once in each period.
     """
   expect_check("major 20ms\n{tasks}\nframe a o\nframe a p", 0, output)
-}
-
-test "a task that fits by itself is shed if it would break check's ok" with scenarios {
-  schedule = """
-    minor 10ms
-    major 20ms
-    task a critical 6ms every 10ms
-    task o optional 6ms
-    task p optional 3ms
-    task q optional 1ms
-    frame a o
-    frame p q a
-    """
-  report = """
-    frame 0 at 0us: ran a 6ms, o 6ms; overran by 2ms
-    frame 1 at 10ms: started 2ms late; ran q 1ms, a 6ms; shed p because frame 0 overran; recovered
-
-    2 frames, 1 overrun, the worst by 2ms, recovered
-    task  kind      ran  shed  late
-    a     critical    2     0     0
-    o     optional    1     0     0
-    p     optional    0     1     0
-    q     optional    1     0     0
-    """
-  expect_report(schedule, report, "simulate s --frames 2")
-}
-
-test "one spike doesn't leave a critical task late for good" with scenarios {
-  schedule = """
-    minor 10ms
-    major 10ms
-    task o optional 5ms
-    task a critical 5ms every 10ms
-    frame o a
-    """
-  report = """
-    frame 0: nothing overran
-    frame 1 at 10ms: ran o 8ms, a 5ms (3ms past its period); overran by 3ms
-    frame 2 at 20ms: started 3ms late; ran a 5ms; shed o because frame 1 overran; recovered
-    frames 3-999: nothing overran
-
-    1,000 frames, 1 overrun, the worst by 3ms, recovered
-    task  kind       ran  shed  late
-    o     optional   999     1     0
-    a     critical  1000     0     1
-    """
-  expect_report(
-    schedule,
-    report,
-    "replay s - --fast",
-    "1 o=8ms\n999\n",
-    missing_frames("-", 2, 1000),
-  )
-}
-
-test "a critical task outranks an optional one that fits, before a spike and after it"
-    with scenarios {
-  schedule = """
-    minor 10ms
-    major 20ms
-    task a critical 6ms every 10ms
-    task o optional 6ms
-    task p optional 4ms
-    frame a o
-    frame p a
-    """
-  report = """
-    frame 0 at 0us: ran a 6.001ms, o 6ms; overran by 2.001ms
-    frame 1 at 10ms: started 2.001ms late; ran a 6ms; shed p because frame 0 overran; recovered
-    frame 2 at 20ms: ran a 6ms, o 6ms; overran by 2ms
-    frame 3 at 30ms: started 2ms late; ran a 6ms; shed p because frame 2 overran; recovered
-
-    4 frames, 2 overruns, the worst by 2.001ms, recovered
-    task  kind      ran  shed  late
-    a     critical    4     0     0
-    o     optional    2     0     0
-    p     optional    0     2     0
-    """
-  expect_report(schedule, report, "replay s -", "0 a=6.001ms\n1\n2\n3\n")
-}
-
-test "an exact fit ahead of a critical task runs, and a microsecond more is shed" with scenarios {
-  schedule = """
-    minor 10ms
-    major 10ms
-    task o optional 3ms
-    task a critical 4ms every 10ms
-    frame o a
-    """
-  report = """
-    frame 0 at 0us: ran o 9ms, a 4ms (3ms past its period); overran by 3ms
-    frame 1 at 10ms: started 3ms late; ran o 3ms, a 4ms; recovered
-    frame 2 at 20ms: ran o 9.001ms, a 4ms (3.001ms past its period); overran by 3.001ms
-    frame 3 at 30ms: started 3.001ms late; ran a 4ms; shed o because frame 2 overran; recovered
-    frame 4 at 40ms: ran o 3ms, a 4ms
-
-    5 frames, 2 overruns, the worst by 3.001ms, recovered
-    task  kind      ran  shed  late
-    o     optional    4     1     0
-    a     critical    5     0     2
-    """
-  expect_report(
-    schedule,
-    report,
-    "replay s -",
-    "0 o=9ms\n2 o=9.001ms\n4\n",
-    missing_frames("-", 3, 5),
-  )
-}
-
-test "time is left for a later critical task, however long its period is" with scenarios {
-  schedule = """
-    minor 10ms
-    major 20ms
-    task big optional 4ms
-    task small optional 2ms
-    task slow critical 3ms every 20ms
-    task tail optional 1ms
-    task log optional 5ms
-    frame big small slow tail
-    frame log
-    """
-  report = """
-    frame 0: nothing overran
-    frame 1 at 10ms: ran log 14ms; overran by 4ms
-    frame 2 at 20ms: started 4ms late; ran small 2ms, slow 3ms, tail 1ms; shed big because frame 1 overran; recovered
-    frame 3: nothing overran
-
-    4 frames, 1 overrun, the worst by 4ms, recovered
-    task   kind      ran  shed  late
-    big    optional    1     1     0
-    small  optional    2     0     0
-    slow   critical    2     0     0
-    tail   optional    2     0     0
-    log    optional    2     0     0
-    """
-  expect_report(schedule, report, "replay s - --fast", "1 log=14ms\n3\n", missing_frames("-", 2, 4))
-}
-
-test "a long optional task at the end of a frame doesn't stop it recovering" with scenarios {
-  schedule = """
-    minor 10ms
-    major 10ms
-    task o optional 5ms
-    task a critical 5ms every 10ms
-    task dump optional 15ms
-    frame o a dump
-    """
-  report = """
-    frame 0 at 0us: ran o 5ms, a 5ms, dump 15ms; overran by 15ms
-    frame 1 at 10ms: started 15ms late; ran a 5ms (10ms past its period); shed o, dump because frame 0 overran; overran by 10ms
-    frame 2 at 20ms: started 10ms late; ran a 5ms (5ms past its period); shed o, dump because frame 0 overran; overran by 5ms
-    frame 3 at 30ms: started 5ms late; ran a 5ms; shed o, dump because frame 0 overran; recovered
-    frame 4 at 40ms: ran o 5ms, a 5ms, dump 15ms; overran by 15ms
-    frame 5 at 50ms: started 15ms late; ran a 5ms (10ms past its period); shed o, dump because frame 4 overran; overran by 10ms
-
-    6 frames, 5 overruns, the worst by 15ms, still 10ms late
-    task  kind      ran  shed  late
-    o     optional    2     4     0
-    a     critical    6     0     3
-    dump  optional    2     4     0
-    """
-  expect_report(schedule, report, "simulate s --frames 6")
 }
 
 test "a mistake in a schedule file is placed, and its control characters are escaped"
@@ -647,14 +301,6 @@ test "a frame's number alone is a frame line" with scenarios {
   })
 }
 
-const sense_and_log = """
-  minor 10ms
-  major 10ms
-  task sense critical 2ms every 10ms
-  task log optional 4ms
-  frame sense log
-  """
-
 test "replay warns of a trace that has lost its lines" with scenarios {
   stdout = """
     frames 0-1000: nothing overran
@@ -736,17 +382,6 @@ test "a spike is up to one minor frame, unless an option says otherwise" with sc
     expect run_command(spiky).stdout.contains("overran by")
     expect run_command(spiky) == run_command("{spiky} --spike-up-to 10ms")
   })
-}
-
-type Length = Int where 1 <= it <= 60
-
-// Runs a command in both modes, and compares each whole report with the model's.
-fn expect_model_reports(command: Str, case: Case) {
-  for is_fast in [false, true] {
-    result = run_command(if is_fast { "{command} --fast" } else { "{command}" })
-    expect result.exit_code == 0
-    expect unaligned(result.stdout) == case.model_report(is_fast)
-  }
 }
 
 test "replay prints what the model does" (length: Length) with scenarios {
