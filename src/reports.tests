@@ -18,7 +18,7 @@ pub fn missing_frames(trace_name: Str, recorded: Int, frames: Int) -> Text {
 }
 
 // Expects this report, and these warnings of the table, which check has to give too.
-pub fn expect_simulation(schedule: [u8], options: Str, report: Str, warnings: Str = "") {
+pub fn expect_simulation(schedule: Str, options: Str, report: Str, warnings: Str = "") {
   with_tool(() => {
     write_file("s", schedule)
     expect run_command("check s").stderr == warnings
@@ -30,7 +30,7 @@ pub fn expect_simulation(schedule: [u8], options: Str, report: Str, warnings: St
 // The same for a trace, both in a file and on standard input. If the trace leaves frames out, the
 // warning of that has to come last.
 pub fn expect_replay(
-  schedule: [u8],
+  schedule: Str,
   trace: Str,
   report: Str,
   is_fast: Bool = false,
