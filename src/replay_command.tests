@@ -2,9 +2,11 @@
 import sim
 import server/scenarios { CommandResult, run_command, write_file }
 import ./layout { laid_out, line_endings }
-import ./main { kiln, kiln_trace, sense_and_log, with_tool }
+import ./main { kiln, sense_and_log, with_tool }
 import ./model { any_case, unaligned }
 import ./reports { Length, expect_model_reports, expect_replay, missing_frames }
+
+const kiln_trace: Str = embed "../examples/kiln.trace"
 
 const one_frame = """
   minor 10ms
