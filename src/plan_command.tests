@@ -71,6 +71,22 @@ test "plan places new tasks around the kept ones" with scenarios {
   expect_plan("{tasks}\n{before}\n", "{tasks}\n{after}\n")
 }
 
+test "plan keeps a byte-order mark and a line that gains nothing, but ends lines with LF"
+    with scenarios {
+  kept = "\u{feff}  frame  pid   # as tested\n"
+  rest = """
+    minor 10ms
+    major 20ms
+
+    task pid critical 4ms every 20ms
+    task log optional 3ms
+    task fan critical 2ms every 20ms
+
+    """
+  draft = "{kept}  frame  log   # the card is slow\n{rest}".replace("\n", "\r\n")
+  expect_plan(draft, "{kept}frame fan log # the card is slow\n{rest}")
+}
+
 test "plan finds an exact fit that the first choices would miss" with scenarios {
   schedule = """
     minor 12ms
@@ -139,11 +155,33 @@ test "plan refuses too many frames without laying them out" with scenarios {
   ])
 }
 
+test "plan refuses one frame too many, though the tasks would fit" with scenarios {
+  expect_no_plan("minor 10ms\nmajor 1000.01s\ntask sense critical 2ms every 10ms\n", [
+    "too many frames: the major frame has 100,001, and plan takes up to 100,000",
+  ])
+}
+
 test "plan names the lowest overfull frame, whichever kind of task fills it" with scenarios {
   tasks = "task a {each("critical", "optional")} 1.1s every 4s\ntask b critical 9s every 4s"
   expect_no_plan("minor 1s\nmajor 4s\n{tasks}\nframe\nframe\nframe a\nframe b", [
     "minor frame 2 is already overfull",
   ])
+}
+
+test "plan names an overfull frame, and not the task that's left to place" with scenarios {
+  schedule = """
+    minor 10ms
+    major 40ms
+    task pid critical 4ms every 40ms
+    task log optional 7ms
+    task dump optional 11ms
+    task fan critical 1ms every 20ms
+    frame log
+    frame pid log
+    frame
+    frame dump
+    """
+  expect_no_plan(schedule, ["minor frame 1 is already overfull"])
 }
 
 test "plan's sums of the longest times don't overflow" with scenarios {

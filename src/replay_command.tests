@@ -62,6 +62,33 @@ test "the fast mode gives each quiet stretch one line" with scenarios {
   expect_replay(kiln, kiln_trace, report, is_fast: true)
 }
 
+test "a frame may run nothing, and a task that's in no frame is still summed up" with scenarios {
+  schedule = """
+    minor 10ms
+    major 30ms
+    task pump critical 3ms every 30ms
+    task log optional 6ms
+    task spare optional 1ms
+    frame pump
+    frame
+    frame log
+    """
+  report = """
+    frame 0 at 0us: ran pump 27ms; overran by 17ms
+    frame 1 at 10ms: started 17ms late; ran nothing; overran by 7ms
+    frame 2 at 20ms: started 7ms late; ran nothing; shed log because frame 0 overran; recovered
+    frame 3 at 30ms: ran pump 3ms
+
+    4 frames, 2 overruns, the worst by 17ms, recovered
+    task   kind      ran  shed  late
+    pump   critical    2     0     0
+    log    optional    0     1     0
+    spare  optional    0     0     0
+    """
+  warnings = "cyclic: s: warning: spare isn't in any frame\n"
+  expect_replay(schedule, "0 pump=27ms\n1\n2\n3\n", report, warnings: warnings)
+}
+
 test "the summary covers a trace that ends late" with scenarios {
   with_tool(() => {
     expect run_command("replay kiln -", input: "0 pid=6ms").stdout
@@ -131,6 +158,20 @@ test "a mistake in a trace ends the report there, with no summary" with scenario
       stdout: "frame 0 at 0us: ran sense 2ms, pid 4ms, display 3ms\n",
       stderr: "cyclic: -:2: pid isn't scheduled in frame 1\n",
     }
+  })
+}
+
+test "a repeated frame is a mistake, and its line's number counts the comments" with scenarios {
+  input = "# the recorder repeated a line\n1 log=9ms\n2\n2\n3\n"
+  stdout = """
+    frame 0 at 0us: ran sense 2ms, pid 4ms, display 3ms
+    frame 1 at 10ms: ran sense 2ms, safety 3ms, log 9ms; overran by 4ms
+    frame 2 at 20ms: started 4ms late; ran sense 2ms, pid 4ms; shed display because frame 1 overran; recovered
+
+    """
+  stderr = "cyclic: -:4: frame 2 can't come after frame 2\n"
+  with_tool(() => {
+    expect run_command("replay kiln -", input) == CommandResult { exit_code: 1, stdout, stderr }
   })
 }
 

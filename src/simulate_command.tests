@@ -28,6 +28,36 @@ test "a spike is up to one minor frame, unless an option says otherwise" with sc
   })
 }
 
+test "a seed always gives the same spikes" with scenarios {
+  report = """
+    frames 0-6: nothing overran
+    frame 7 at 70ms: ran sense 22.991ms (12.991ms past its period), log 4ms; overran by 16.991ms
+    frame 8 at 80ms: started 16.991ms late; ran sense 2ms (8.991ms past its period), pid 4ms (2.991ms past its period); shed display because frame 7 overran; overran by 12.991ms
+    frame 9 at 90ms: started 12.991ms late; ran sense 2ms (4.991ms past its period), safety 3ms; shed log because frame 7 overran; overran by 7.991ms
+    frame 10 at 100ms: started 7.991ms late; ran sense 2ms, pid 4ms; shed display because frame 7 overran; overran by 3.991ms
+    frame 11 at 110ms: started 3.991ms late; ran sense 2ms, log 4ms; recovered
+    frames 12-18: nothing overran
+    frame 19 at 190ms: ran sense 2ms, log 25.82ms; overran by 17.82ms
+    frame 20 at 200ms: started 17.82ms late; ran sense 12.093ms (19.913ms past its period), pid 4ms (13.913ms past its period); shed display because frame 19 overran; overran by 23.913ms
+    frame 21 at 210ms: started 23.913ms late; ran sense 2ms (15.913ms past its period), safety 3ms; shed log because frame 19 overran; overran by 18.913ms
+    frame 22 at 220ms: started 18.913ms late; ran sense 2ms (10.913ms past its period), pid 4ms (4.913ms past its period); shed display because frame 19 overran; overran by 14.913ms
+    frame 23 at 230ms: started 14.913ms late; ran sense 2ms (6.913ms past its period); shed log because frame 19 overran; overran by 6.913ms
+    frame 24 at 240ms: started 6.913ms late; ran sense 2ms, pid 4ms; shed display because frame 19 overran; overran by 2.913ms
+    frame 25 at 250ms: started 2.913ms late; ran sense 2ms, safety 3ms; shed log because frame 19 overran; recovered
+    frames 26-29: nothing overran
+
+    30 frames, 10 overruns, the worst by 23.913ms, recovered
+    task     kind      ran  shed  late
+    sense    critical   30     0     7
+    pid      critical   15     0     3
+    safety   critical    8     0     0
+    display  optional   10     5     0
+    log      optional   11     4     0
+    """
+  options = "--frames 30 --spike-every 10 --spike-up-to 25ms --seed 7 --fast"
+  expect_simulation(kiln, options, report)
+}
+
 test "the fast mode gets through the longest run at once" with scenarios {
   report = """
     frames 0-9223372036854775806: nothing overran
@@ -41,6 +71,22 @@ test "the fast mode gets through the longest run at once" with scenarios {
     log      optional  4611686018427387903     0     0
     """
   expect_simulation(kiln, "--fast --frames {Int.max_value()}", report)
+}
+
+test "simulate refuses a table whose critical budgets are a microsecond too long" with scenarios {
+  schedule = """
+    minor 10ms
+    major 20ms
+    task sense critical 2ms every 10ms
+    task pid critical 8.001ms every 20ms
+    frame sense
+    frame sense pid
+    """
+  stderr = "cyclic: s: minor frame 1 has 10.001ms of critical budgets, but lasts 10ms\n"
+  with_tool(() => {
+    write_file("s", schedule)
+    expect run_command("simulate s --frames 4") == CommandResult { exit_code: 1, stderr }
+  })
 }
 
 test "simulate refuses options that make no sense" with scenarios {
@@ -57,6 +103,14 @@ test "simulate refuses options that make no sense" with scenarios {
   with_tool(() => {
     result = run_command("simulate kiln {options}")
     expect result.exit_code == 2 and result.stdout == ""
+  })
+}
+
+test "simulate says that a spike's length is no use without spikes" with scenarios {
+  with_tool(() => {
+    result = run_command("simulate kiln --frames 10 --spike-up-to 5ms")
+    expect result.exit_code == 2 and result.stdout == ""
+    expect result.stderr.contains("--spike-up-to needs --spike-every")
   })
 }
 
