@@ -1,5 +1,7 @@
 import ./schedule_file
 
+fn dispatcher_for(text: Str) -> Dispatcher { Dispatcher(Schedule(schedule_file.parse(text))) }
+
 // Two frames of 10 ms. The order of the tasks is the order of the times that `run` takes.
 fn example() -> Dispatcher {
   text = """
@@ -11,7 +13,7 @@ fn example() -> Dispatcher {
     frame log sense pid
     frame sense log
     """
-  Dispatcher(Schedule(schedule_file.parse(text)))
+  dispatcher_for(text)
 }
 
 fn Dispatcher.run(edit self, took: [Micros]) -> List<Fate> {
@@ -53,39 +55,39 @@ test "a long overrun delays the critical tasks, but each of them still runs" {
   expect dispatcher.times_ran() == [2, 4, 2]
 }
 
-// Runs the second frame of a table of 10us frames, after a first whose tasks took `took`.
-fn second_frame(table: Str, took: [Micros]) -> List<Fate> {
-  var dispatcher = Dispatcher(Schedule(schedule_file.parse("minor 10us\n{table}")))
-  _ = dispatcher.run(took)
-  dispatcher.run(dispatcher.schedule.budgets)
+// Times are in microseconds. The first frame, of `a` and `o`, overruns. In the second, `p` is ahead
+// of `a`, whose budget is 6.
+table LateFrame | p_budget: Micros | first_a: Micros | first_o: Micros | second_a: Micros
+    | p_fate: Fate {
+  exact_fit         | 2 | 6 | 6 | 6 | :ran(2, 0)
+  too_long          | 3 | 6 | 6 | 6 | :shed
+  after_a_spike     | 3 | 5 | 7 | 6 | :shed
+  a_turns_out_quick | 3 | 6 | 7 | 1 | :shed
 }
 
-// This first frame overruns by 2us at its budgets.
-const overbooked = "task a critical 6us every 10us\ntask o optional 6us\nframe a o"
+test "a late frame leaves a later critical task its budget, whatever the tasks really take" {
+  case = each(LateFrame.all)
+  var dispatcher = dispatcher_for("""
+    minor 10us
+    major 20us
+    task a critical 6us every 10us
+    task o optional 6us
+    task p optional {case.p_budget}us
+    frame a o
+    frame p a
+    """)
+  _ = dispatcher.run([case.first_a, case.first_o, case.p_budget])
+  expect dispatcher.run([case.second_a, 6, case.p_budget]) == [case.p_fate, :ran(case.second_a, 0)]
 
-test "a task runs ahead of a critical one that then ends just as its period does" {
-  table = "major 20us\n{overbooked}\ntask p optional 2us\nframe p a"
-  expect second_frame(table, [6, 6, 2]) == [:ran(2, 0), :ran(6, 0)]
+  // It's the same in the next major frame, where each task takes its budget.
+  _ = dispatcher.run([6, 6, case.p_budget])
+  expect dispatcher.run([6, 6, case.p_budget]) == [case.p_fate, :ran(6, 0)]
 }
 
-test "a task is shed for a critical one, whether or not a budget was exceeded" {
-  table = "major 20us\n{overbooked}\ntask p optional 3us\nframe p a"
-  expect second_frame(table, [6, 6, 3]) == [:shed, :ran(6, 0)]
-  expect second_frame(table, [5, 7, 3]) == [:shed, :ran(6, 0)]
-}
-
-test "a later critical task counts for its budget, even if it turns out quicker" {
-  table = "minor 10us\nmajor 20us\n{overbooked}\ntask p optional 3us\nframe p a"
-  var dispatcher = Dispatcher(Schedule(schedule_file.parse(table)))
-  _ = dispatcher.run([6, 7, 3])
-  expect dispatcher.run([1, 6, 3]) == [:shed, :ran(1, 0)]
-  _ = dispatcher.run([6, 6, 3])
-  expect dispatcher.run([6, 6, 3]) == [:shed, :ran(6, 0)]
-}
-
-test "a task may not make its frame overrun, even if no critical task would be late" {
+test "a late frame leaves that time even for a critical task whose period has longer to go" {
   (budget, fate) = each((1, Fate.ran(1, 0)), (2, Fate.shed), (3, Fate.shed), (4, Fate.shed))
-  table = """
+  var dispatcher = dispatcher_for("""
+    minor 10us
     major 30us
     task o optional 12us
     task p optional {budget}us
@@ -94,12 +96,13 @@ test "a task may not make its frame overrun, even if no critical task would be l
     frame o
     frame p a
     frame b
-    """
-  expect second_frame(table, [12, budget, 7, 8]) == [fate, :ran(7, 0)]
+    """)
+  _ = dispatcher.run([12, budget, 7, 8])
+  expect dispatcher.run([12, budget, 7, 8]) == [fate, :ran(7, 0)]
 }
 
 test "a critical task runs once in each period of a run that never recovers" {
-  table = schedule_file.parse("""
+  var overloaded = dispatcher_for("""
     minor 1ms
     major 4ms
     task pid critical 1ms every 2ms
@@ -109,7 +112,6 @@ test "a critical task runs once in each period of a run that never recovers" {
     frame log
     frame pid
     """)
-  var overloaded = Dispatcher(Schedule(table))
   for periods in 1..=4 {
     fates = overloaded.run([5000, 9000]) + overloaded.run([5000, 9000])
     expect fates.count(fate => fate is :ran(5000, _)) == 1
@@ -128,7 +130,7 @@ test "the longest times don't overflow the clock" {
 
 test "the fast mode stops at a frame whose own budgets overrun it" {
   text = "minor 1s\nmajor 4s\ntask a optional 1.5s\nframe\nframe\nframe a\nframe"
-  var state = Dispatcher(Schedule(schedule_file.parse(text)))
+  var state = dispatcher_for(text)
   var outcomes = outcome_buffer(state.schedule.table), dispatched = List<Int>()
   stretch = Timings { last: 10, took: [1_000_000] }
   while state.frame <= stretch.last {
