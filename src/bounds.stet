@@ -171,7 +171,8 @@ proof fn carried_delay_never_grows(table: Table, position: Int) {
   if position > 0 {
     carried_delay_never_grows(table, position - 1)
 
-    // A late frame runs only its critical tasks, which fit, so it adds nothing to the delay.
+    // At worst a late frame takes its critical budgets, as `past_deadline` explains. They fit, so
+    // it adds nothing to the delay.
     prove critical_budget(table, listed_in(table, position - 1)) <= table.minor
   }
 }

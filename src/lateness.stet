@@ -1,8 +1,7 @@
 // How late each critical task can be, in any run where no task exceeds its budget.
 //
-// The worst begins with a frame that starts on time and uses its full budgets. The frames after it
-// shed their optional tasks, and each wins back the time that its critical budgets leave spare. A
-// late frame runs an optional task only if its budgets then let it recover.
+// The worst begins with a frame that starts on time and uses its full budgets. Each late frame
+// after it either recovers, or wins back at least the time that its critical budgets leave spare.
 part bounds, witnesses
 
 import ./frame_time { clock_never_goes_back, late_frame_catches_up, clock_is_bounded }
@@ -91,8 +90,12 @@ pub fn worst_lateness(schedule: Schedule) -> List<Lateness> {
   worst
 }
 
-// How far past a deadline some of a frame's work can end. The frame either starts on time and does
-// the `full` work, or starts late and does just the `critical` part.
+// How far past a deadline some of a frame's work can end. At worst, the frame either starts on time
+// and does the `full` work, or starts late and does just the `critical` part.
+//
+// A late frame may run an optional task too, but that's never the worst case. It does so only if
+// the critical tasks after it can still end inside the frame, and no deadline comes sooner than
+// that. `late_frame_catches_up` proves it.
 fn past_deadline(
   position: Size,
   delay: Lateness,

@@ -70,9 +70,9 @@ fn execute(command: Command, print: fn([u8]) fails Failure) -> u8 {
 fn load_schedule(file: cli.File) -> Schedule {
   bytes = read_schedule(file)
   table = schedule_file.parse(bytes) catch mistake { fail refusal(file.text(), mistake) }
-  checked = Schedule(table) catch e { fail rejection(file.text(), e, table.minor, table.tasks) }
+  schedule = Schedule(table) catch e { fail rejection(file.text(), e, table.minor, table.tasks) }
   warn(file, table)
-  checked
+  schedule
 }
 
 fn read_schedule(file: cli.File) -> List<u8> {
@@ -105,42 +105,42 @@ fn plan(file: cli.File, print: fn([u8]) fails Failure) {
   print(filled)
 }
 
-fn check(checked: Schedule, print: fn([u8]) fails Failure) -> u8 {
+fn check(schedule: Schedule, print: fn([u8]) fails Failure) -> u8 {
   // It says "ok" only if no run within the budgets has a late task.
-  claim before overview.ok_line(_) { is_never_late(checked.table) }
+  claim before overview.ok_line(_) { is_never_late(schedule.table) }
 
   // The table passes if no such run has one, and otherwise fails.
   claim if succeeds {
-    result == if is_never_late(checked.table) { 0 } else { 1 }
+    result == if is_never_late(schedule.table) { 0 } else { 1 }
   }
 
   // Each "not ok" line is given a task's name, and the worst that can really happen to that task.
   claim before overview.not_ok_line(name, lateness) {
-    any id, task in checked.table.tasks {
+    any id, task in schedule.table.tasks {
       task.name == name
         and lateness.by > 0
-        and is_never_worse(checked.table, id, lateness)
-        and can_happen(checked.table, id, lateness)
+        and is_never_worse(schedule.table, id, lateness)
+        and can_happen(schedule.table, id, lateness)
     }
   }
 
   // No task that can be late is left out.
   claim if succeeds {
-    every id, task in checked.table.tasks {
-      is_always_in_time(checked.table, id) or is_named(task.name)
+    every id, task in schedule.table.tasks {
+      is_always_in_time(schedule.table, id) or is_named(task.name)
     }
   }
 
-  print(overview.frames(checked.table))
-  worst = worst_lateness(checked)
+  print(overview.frames(schedule.table))
+  worst = worst_lateness(schedule)
   if worst.all(lateness => lateness.by == 0) {
-    print(overview.ok_line(checked.table))
+    print(overview.ok_line(schedule.table))
     return 0
   }
 
   for id, lateness in worst {
     if lateness.by > 0 {
-      print(overview.not_ok_line(checked.table.tasks[id].name, lateness))
+      print(overview.not_ok_line(schedule.table.tasks[id].name, lateness))
     }
   }
 
@@ -153,7 +153,7 @@ spec fn is_named(task: Str) -> Bool {
 
 // Each line is run as it's read, so a trace can be of any length.
 fn replay(
-  checked: Schedule,
+  schedule: Schedule,
   file: cli.FileOrDash,
   options: ReplayOptions,
   print: fn([u8]) fails Failure,
@@ -170,9 +170,9 @@ fn replay(
       and any Run.finish(finished, _) returned _ { frames == finished.dispatcher.frame }
   }
 
-  var replayed = Run(checked, options.fast)
-  var reader = trace.Reader(checked)
-  var stretch = Timings(checked)
+  var replayed = Run(schedule, options.fast)
+  var reader = trace.Reader(schedule)
+  var stretch = Timings(schedule)
   var recorded: Count = 0
   io.reader_or_stdin(file.path()).each_line(line => {
     // Each line is read, and if it has a frame, that's run with just the timings that it gave.
@@ -183,7 +183,7 @@ fn replay(
       }
     }
 
-    has_frame = reader.read(checked, line, edit stretch) catch e { fail refusal(file.text(), e) }
+    has_frame = reader.read(schedule, line, edit stretch) catch e { fail refusal(file.text(), e) }
     if has_frame {
       recorded += 1
       replayed.advance(stretch, print)
@@ -210,14 +210,14 @@ fn warn_of_missing_frames(file_name: Str, recorded: Count, frames: Count) {
   )
 }
 
-fn simulate(checked: Schedule, options: SimulateOptions, print: fn([u8]) fails Failure) {
+fn simulate(schedule: Schedule, options: SimulateOptions, print: fn([u8]) fails Failure) {
   // It runs just as many frames as it was asked to.
   claim before Run.finish(finished, _) { finished.dispatcher.frame == options.frames }
 
-  var simulated = Run(checked, options.fast)
-  spikes = options.spikes(checked)
+  var simulated = Run(schedule, options.fast)
+  spikes = options.spikes(schedule)
   simulation.each_stretch(
-    checked,
+    schedule,
     options.frames,
     spikes,
     stretch => simulated.advance(stretch, print),
@@ -228,9 +228,9 @@ fn simulate(checked: Schedule, options: SimulateOptions, print: fn([u8]) fails F
   simulated.finish(print)
 }
 
-fn SimulateOptions.spikes(self, checked: Schedule) -> Spikes? {
+fn SimulateOptions.spikes(self, schedule: Schedule) -> Spikes? {
   window = try @spike_every
-  text = @spike_up_to else return Spikes { window, longest: checked.table.minor, seed: @seed }
+  text = @spike_up_to else return Spikes { window, longest: schedule.table.minor, seed: @seed }
   if micros.parse(text) is some(longest) and longest > 0 {
     return Spikes { window, longest, seed: @seed }
   }

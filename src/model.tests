@@ -276,7 +276,8 @@ pub fn Case.worst_in_run(self, frames: Int, took: fn(Int, Int) -> Int) -> List<W
 }
 
 // Returns what check says of each task. For each minor frame, it tries a long run in which tasks
-// take no time before that frame, and their budgets from then on. Late frames run nothing optional.
+// take no time before that frame, and their budgets from then on. Its late frames run nothing
+// optional, since one that has time for an optional task recovers, and makes no task late.
 fn Case.model_worst(self) -> List<Worst> {
   runs = List.filled_by(@frames.size, first => {
     @worst_with(

@@ -1,4 +1,4 @@
-// Describes a table that has passed the check: how full it is, and what may still go wrong.
+// The words of `check`'s overview and verdict, and of the warnings that every command gives.
 import unicode
 import ./lateness { Lateness }
 import ./micros

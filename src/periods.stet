@@ -1,4 +1,4 @@
-// Why a table that has passed the check lists a critical task once in each period of a whole run.
+// Why a sound table lists a critical task once in each period of a whole run.
 import ./rules { times_listed }
 import ./schedule { Table, TaskId, is_sound, keeps_period, listings }
 

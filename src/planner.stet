@@ -62,8 +62,8 @@ pub fn plan(draft: Draft, steps: Count = max_steps) -> Plan {
   table = with_spots(kept, spots)
   proof spots_fill_in(draft, kept, spare, spots, table)
   proof fitting_table_is_never_late(table)
-  checked = Schedule(table) catch _ { panic("a planned table passes the check") }
-  Plan { schedule: checked, is_preferred: placement.is_preferred }
+  schedule = Schedule(table) catch _ { panic("a planned table is sound") }
+  Plan { schedule, is_preferred: placement.is_preferred }
 }
 
 // Returns the table of just the kept tasks.

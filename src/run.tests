@@ -8,11 +8,11 @@ import ./trace
 type Length = Int where 0 <= it <= 80
 
 fn real_report(case: Case, is_fast: Bool) -> Text {
-  checked = Schedule(schedule_file.parse(case.schedule_text()))
-  var run = Run(checked, is_fast), reader = trace.Reader(checked), stretch = Timings(checked)
+  schedule = Schedule(schedule_file.parse(case.schedule_text()))
+  var run = Run(schedule, is_fast), reader = trace.Reader(schedule), stretch = Timings(schedule)
   var out = List<u8>()
   for line in case.trace_lines() {
-    expect reader.read(checked, line, edit stretch)
+    expect reader.read(schedule, line, edit stretch)
     run.advance(stretch, bytes => out.extend(bytes))
   }
 
@@ -47,9 +47,9 @@ test "within the budgets, no task is later than check says" (is_fast: Bool) {
 data Lost {}
 
 test "a stretch stops at the first line that can't be printed" {
-  checked =
+  schedule =
     Schedule(schedule_file.parse("minor 1s\nmajor 2s\ntask a optional 1.5s\nframe\nframe a"))
-  var run = Run(checked, each(false, true))
+  var run = Run(schedule, each(false, true))
   expect run.advance(Timings { last: 9, took: [0] }, line => {
     if line.contains("frame 3 at") { fail Lost {} }
   }) fails Lost {}

@@ -1,4 +1,4 @@
-// The frame table, and the check that it has to pass before it can run.
+// The frame table, and what it takes for one to be run.
 import ./micros { Micros, Total }
 
 pub type Count = Int where it >= 0
@@ -35,7 +35,8 @@ pub data Draft {
   where frames.size == 0 or frames.size == frame_count,
     frames.all(frame => frame.all(id => id < tasks.size))
 
-// A table that has passed the check.
+// A table that can be run, since it's *sound*: its critical budgets fit, and it keeps its periods.
+// `check` may still call it "not ok", if an optional task can make a critical one late.
 pub type Schedule {
   pub readonly table: Table,
   pub readonly budgets: List<Micros>,

@@ -9,13 +9,13 @@ fn example() -> Schedule {
 
 // Returns each frame's time over its budgets.
 fn extra_times(frames: Positive, spikes: Spikes?) -> List<Int> {
-  checked = example()
+  schedule = example()
   var extras = List<Int>()
-  each_stretch(checked, frames, spikes, stretch => {
+  each_stretch(schedule, frames, spikes, stretch => {
     expect stretch.last >= extras.size
     for frame in extras.size..=stretch.last {
-      took = stretch.in_frame(checked, frame)
-      extras.push(checked.table.tasks_in(frame).sum(id => took[id] - checked.budgets[id]))
+      took = stretch.in_frame(schedule, frame)
+      extras.push(schedule.table.tasks_in(frame).sum(id => took[id] - schedule.budgets[id]))
     }
   })
 
@@ -34,18 +34,18 @@ test "each window has one spike" (frames: Small, window: Small, longest: Small, 
 }
 
 test "spikes reach each frame of a window, each task of a frame and each length" {
-  checked = example()
+  schedule = example()
   var seen = Set<(Int, Int, Int)>()
-  each_stretch(checked, 3000, Spikes { window: 3, longest: 4, seed: 1 }, stretch => {
-    for id in checked.table.tasks_in(stretch.last) {
-      extra = stretch.took[id] - checked.budgets[id]
+  each_stretch(schedule, 3000, Spikes { window: 3, longest: 4, seed: 1 }, stretch => {
+    for id in schedule.table.tasks_in(stretch.last) {
+      extra = stretch.took[id] - schedule.budgets[id]
       if extra > 0 { seen.add((stretch.last % 6, id, extra)) }
     }
   })
 
   // The windows and the table line up again every six frames.
   for frame in 0..6 {
-    for id in checked.table.tasks_in(frame) {
+    for id in schedule.table.tasks_in(frame) {
       for extra in 1..=4 { expect seen.has((frame, id, extra)) }
     }
   }
