@@ -1,10 +1,10 @@
 // Why two major frames are enough to find the worst of every run.
 part of lateness
 
-// A Lateness whose numbers have no limit.
+// A WorstCase whose numbers have no limit.
 spec data Bound { by: Int, cause: Int }
 
-spec fn as_bound(lateness: Lateness) -> Bound { Bound { by: lateness.by, cause: lateness.cause } }
+spec fn as_bound(worst: WorstCase) -> Bound { Bound { by: worst.by, cause: worst.cause } }
 
 spec fn is_no_worse(a: Bound, b: Bound) -> Bool {
   a.by <= 0 or a.by < b.by or (a.by == b.by and a.cause >= b.cause)
@@ -53,7 +53,7 @@ spec fn latest_finish(table: Table, frame: Int, at: Int) -> Bound {
 }
 
 // Whether `worst` allows for each of a frame's first `count` tasks.
-spec fn covers(table: Table, worst: [Lateness], frame: Int, count: Int) -> Bool {
+spec fn covers(table: Table, worst: [WorstCase], frame: Int, count: Int) -> Bool {
   every at, id in listed_in(table, frame) {
     if at < count {
       id < worst.size and is_no_worse(latest_finish(table, frame, at), as_bound(worst[id]))
@@ -61,7 +61,7 @@ spec fn covers(table: Table, worst: [Lateness], frame: Int, count: Int) -> Bool 
   }
 }
 
-proof fn covers_every_run(table: Table, worst: [Lateness]) {
+proof fn covers_every_run(table: Table, worst: [WorstCase]) {
   require is_sound(table), worst.size == table.tasks.size
   require every frame in 0..2 * table.frames.size {
     covers(table, worst, frame, listed_in(table, frame).size)
@@ -117,7 +117,7 @@ proof fn start_is_bounded(table: Table, run: [List<Micros>]) {
   decreases run.size
 
   claim is_no_worse(
-    Bound { by: state.lateness, cause: state.cause % table.frames.size },
+    Bound { by: state.delay, cause: state.cause % table.frames.size },
     latest_start(table, run.size),
   )
 
@@ -202,7 +202,7 @@ proof fn fitting_frames_start_on_time(table: Table, run: [List<Micros>]) {
   require every listed in table.frames { full_budget(table, listed) <= table.minor }
   require every frame, took in run { keeps_budgets(table, frame, took) }
   decreases run.size
-  claim state_after(table, run).lateness == 0
+  claim state_after(table, run).delay == 0
 
   if run.last() is some(took) {
     earlier = run[..run.size - 1]

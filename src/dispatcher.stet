@@ -26,9 +26,9 @@ pub spec data Runs { by_task: List<Int> }
 
 pub type Dispatcher {
   pub readonly schedule: Schedule,
-  pub readonly frame: Count = 0,     // The next frame to run, counted from the start of the run.
-  pub readonly lateness: Total = 0,  // How far the previous frame overran.
-  pub readonly cause: Count = 0,     // The frame that began the latest series of overruns.
+  pub readonly frame: Count = 0,  // The next frame to run, counted from the start of the run.
+  pub readonly delay: Total = 0,  // How late it starts, which is how far the last overran.
+  pub readonly cause: Count = 0,  // The frame that began the latest series of overruns.
   pub readonly overruns: Count = 0,
   pub readonly worst_overrun: Total = 0,
   pub readonly tallies: List<Tally>,  // One for each task.
@@ -51,7 +51,7 @@ pub type Dispatcher {
 
   // Nothing is shed until something has overrun.
   claim if @overruns == 0 {
-    @lateness == 0 and every tally in @tallies { tally.shed == 0 }
+    @delay == 0 and every tally in @tallies { tally.shed == 0 }
   }
 
 // `late_by` is how long after the end of its period a critical task finished, or else 0.
@@ -59,8 +59,8 @@ pub type Fate = ran(took: Micros, late_by: Total) | shed
 
 pub data Outcome { task: TaskId, fate: Fate }
 
-// A frame that has been dispatched.
-pub data Frame { number: Count, started_late: Total, overrun: Total }
+// A frame that has been dispatched. Its `overrun` is the next one's `delay`.
+pub data Frame { number: Count, delay: Total, overrun: Total }
 
 pub fn Dispatcher.new(take schedule: Schedule) -> Dispatcher {
   claim result.schedule == schedule
@@ -74,7 +74,7 @@ pub fn Dispatcher.new(take schedule: Schedule) -> Dispatcher {
 pub spec fn Dispatcher.state(self) -> State {
   State {
     frame: @frame,
-    lateness: @lateness,
+    delay: @delay,
     cause: @cause,
     overruns: @overruns,
     worst_overrun: @worst_overrun,
@@ -111,12 +111,12 @@ pub fn Dispatcher.dispatch(edit self, timings: Timings, edit outcomes: [Outcome]
   spec table = (old @schedule).table
   spec listed = listed_in(table, old @frame)
   spec took = times_taken(table, timings, old @frame)
-  spec was_late = old @lateness > 0
-  spec start = Start { frame: old @frame, delay: old @lateness, took }
+  spec was_late = old @delay > 0
+  spec start = Start { frame: old @frame, delay: old @delay, took }
 
   // Frames follow each other, with none left out.
   claim @frame == old @frame + 1 and @schedule == old @schedule
-  claim result == Frame { number: old @frame, started_late: old @lateness, overrun: @lateness }
+  claim result == Frame { number: old @frame, delay: old @delay, overrun: @delay }
 
   // Each listed task runs, in order, unless the rules say that it's shed.
   claim every at, id in listed {
@@ -143,10 +143,10 @@ pub fn Dispatcher.dispatch(edit self, timings: Timings, edit outcomes: [Outcome]
   }
 
   // An overrun is always detected, and measured exactly.
-  claim @lateness == max(clock_after(table, start, listed.size) - table.minor, 0)
-  claim @overruns == old @overruns + Int(@lateness > 0)
-  claim @worst_overrun == max(old @worst_overrun, @lateness)
-  claim @cause == if @lateness > 0 and not was_late { old @frame } else { old @cause }
+  claim @delay == max(clock_after(table, start, listed.size) - table.minor, 0)
+  claim @overruns == old @overruns + Int(@delay > 0)
+  claim @worst_overrun == max(old @worst_overrun, @delay)
+  claim @cause == if @delay > 0 and not was_late { old @frame } else { old @cause }
 
   // A task that ran is given its own time, and how far past its period it ended by the clock.
   claim every at, id in listed {
@@ -177,14 +177,14 @@ pub fn Dispatcher.dispatch(edit self, timings: Timings, edit outcomes: [Outcome]
   // Whatever their order, if the tasks that run keep to their budgets, a late frame recovers or
   // wins back all of its spare time. So it doesn't fall further behind.
   claim if was_late and runs_within_budgets(table, start) {
-    @lateness <= max(old @lateness - (table.minor - critical_budget(table, listed)), 0)
-      and @lateness <= old @lateness
+    @delay <= max(old @delay - (table.minor - critical_budget(table, listed)), 0)
+      and @delay <= old @delay
   }
 
   // A frame that starts on time loses nothing, if its budgets fit and no task exceeds its own.
   claim if not was_late and full_budget(table, listed) <= table.minor {
     if every id in listed { took[id] <= table.tasks[id].budget } {
-      @lateness == 0 and @tallies == old @tallies
+      @delay == 0 and @tallies == old @tallies
     }
   }
 
@@ -198,13 +198,13 @@ pub fn Dispatcher.dispatch(edit self, timings: Timings, edit outcomes: [Outcome]
     result.is_quiet() == (full_budget(table, listed) <= table.minor)
   }
 
-  started_late = @lateness
-  var clock: i128 = started_late  // The time since this frame was due to start.
+  delay = @delay
+  var clock: i128 = delay  // The time since this frame was due to start.
   tasks = @schedule.table.tasks_in(@frame)
   times = timings.in_frame(@schedule, @frame)
 
   // A late frame reserves the budgets of the critical tasks that are still to run.
-  var reserved: i128 = if started_late > 0 { @schedule.table.critical_load(tasks) } else { 0 }
+  var reserved: i128 = if delay > 0 { @schedule.table.critical_load(tasks) } else { 0 }
   for at, id in tasks {
     invariant clock == clock_after(table, start, at)
     invariant if was_late { reserved == critical_budget(table, listed[at..]) }
@@ -237,8 +237,8 @@ pub fn Dispatcher.dispatch(edit self, timings: Timings, edit outcomes: [Outcome]
 
     budget = @schedule.budgets[id]
     is_critical = @schedule.table.is_critical(id)
-    if started_late > 0 and is_critical { reserved -= budget }
-    if started_late > 0 and not is_critical and clock + budget + reserved > @schedule.table.minor {
+    if delay > 0 and is_critical { reserved -= budget }
+    if delay > 0 and not is_critical and clock + budget + reserved > @schedule.table.minor {
       @tallies[id].shed += 1
       outcomes[at] = Outcome { task: id, fate: :shed }
     } else {
@@ -251,11 +251,11 @@ pub fn Dispatcher.dispatch(edit self, timings: Timings, edit outcomes: [Outcome]
     }
   }
 
-  @lateness = max(clock - @schedule.table.minor, 0)
-  if @lateness > 0 {
-    if started_late == 0 { @cause = @frame }
+  @delay = max(clock - @schedule.table.minor, 0)
+  if @delay > 0 {
+    if delay == 0 { @cause = @frame }
     @overruns += 1
-    @worst_overrun = max(@worst_overrun, @lateness)
+    @worst_overrun = max(@worst_overrun, @delay)
   }
 
   @frame += 1
@@ -275,7 +275,7 @@ pub fn Dispatcher.dispatch(edit self, timings: Timings, edit outcomes: [Outcome]
   prove @tallies.map(tally => tally.shed) == expected.shed
   prove @tallies.map(tally => tally.late) == expected.late
 
-  Frame { number: @frame - 1, started_late, overrun: @lateness }
+  Frame { number: @frame - 1, delay: delay, overrun: @delay }
 }
 
 spec fn time_used(outcomes: [Outcome]) -> Int {

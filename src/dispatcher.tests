@@ -33,9 +33,9 @@ test "the smallest overrun sheds the optional work that doesn't fit, and then it
   (sense, log) = each((6999, Fate.ran(3000, 0)), (7000, Fate.shed))
   var dispatcher = example()
   expect not dispatcher.run([4001, 2000, 4000]).has(:shed)
-  expect dispatcher.lateness == 1
+  expect dispatcher.delay == 1
   expect dispatcher.run([3000, sense, 0]) == [:ran(sense, 0), log]
-  expect dispatcher.lateness == 0
+  expect dispatcher.delay == 0
   expect not dispatcher.run([3000, 2000, 4000]).has(:shed)
 }
 
@@ -49,7 +49,7 @@ test "a long overrun delays the critical tasks, but each of them still runs" {
   // deadline, but its period has another frame to go.
   expect dispatcher.run([3000, 1000, 4000]) == [:shed, :ran(1000, 0), :ran(4000, 0)]
   expect dispatcher.run([3000, 2000, 4000]) == [:ran(2000, 0), :ran(3000, 0)]
-  expect dispatcher.lateness == 0 and dispatcher.cause == 0
+  expect dispatcher.delay == 0 and dispatcher.cause == 0
   expect dispatcher.overruns == 3 and dispatcher.worst_overrun == 15_000
   expect dispatcher.tallies == [Tally { shed: 2 }, Tally { late: 2 }, Tally { late: 1 }]
   expect dispatcher.times_ran() == [2, 4, 2]
@@ -125,7 +125,7 @@ test "the longest times don't overflow the clock" {
   var dispatcher = example()
   longest = Int.max_value()
   for _ in 0..2 { _ = dispatcher.run([longest, longest, longest]) }
-  expect dispatcher.lateness == i128(longest) * 4 - 20_000
+  expect dispatcher.delay == i128(longest) * 4 - 20_000
 }
 
 test "the fast mode stops at a frame whose own budgets overrun it" {
@@ -149,6 +149,6 @@ test "the plain loop gets as far as the skip does" {
   dispatch_quiet_frames(edit plain, stretch)
   skip_quiet_frames(edit fast, stretch)
   expect plain.frame == 1001 and fast.frame == 1001 and plain.schedule == fast.schedule
-  expect (plain.lateness, plain.cause, plain.overruns, plain.worst_overrun, plain.tallies)
-    == (fast.lateness, fast.cause, fast.overruns, fast.worst_overrun, fast.tallies)
+  expect (plain.delay, plain.cause, plain.overruns, plain.worst_overrun, plain.tallies)
+    == (fast.delay, fast.cause, fast.overruns, fast.worst_overrun, fast.tallies)
 }

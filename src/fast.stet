@@ -2,7 +2,7 @@
 part of dispatcher
 
 // Whether the frame neither overran nor started late, and so shed nothing.
-pub fn Frame.is_quiet(self) -> Bool { @started_late == 0 and @overrun == 0 }
+pub fn Frame.is_quiet(self) -> Bool { @delay == 0 and @overrun == 0 }
 
 // Dispatches frame by frame, and stops before the first that wouldn't be quiet, or else before the
 // last of the stretch. It tries each frame on a copy to find out.
@@ -30,7 +30,7 @@ pub fn skip_quiet_frames(edit state: Dispatcher, timings: Timings) {
     is_quiet_at(table, (old state).state(), timings, frame)
   }
 
-  if state.lateness > 0 or state.frame >= timings.last { return }
+  if state.delay > 0 or state.frame >= timings.last { return }
   next = state.schedule.first_overbooked(state.frame, timings.last)
 
   // Each of those frames starts on time and fits, so the plain loop only runs its tasks and moves
@@ -57,7 +57,7 @@ pub fn skip_quiet_frames(edit state: Dispatcher, timings: Timings) {
   }
 
   prove every end in state.frame..next + 1 {
-    state_at(table, state.state(), timings, end).lateness == 0
+    state_at(table, state.state(), timings, end).delay == 0
   } by {
     quiet_frames_only_run(state, timings, end)
   }
@@ -86,7 +86,7 @@ spec fn runs_by(state: Dispatcher, frame: Int) -> Runs {
 proof fn quiet_frames_only_run(state: Dispatcher, timings: Timings, end: Int) {
   spec table = state.schedule.table
 
-  require state.lateness == 0, state.frame <= end <= timings.last
+  require state.delay == 0, state.frame <= end <= timings.last
   require every frame in state.frame..end { not is_overbooked(table, frame % table.frames.size) }
   decreases end - state.frame
 

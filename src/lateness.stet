@@ -12,11 +12,11 @@ import ./rules {
 }
 import ./schedule { Schedule, Table, TaskId, critical_budget, full_budget, is_sound }
 
-// `cause` is the minor frame that started on time and began the overruns. It means nothing if `by`
-// is 0.
-pub data Lateness { by: Total = 0, cause: Size = 0 }
+// The most by which some work can pass a deadline. `cause` is the minor frame that started on time
+// and began the overruns. It means nothing if `by` is 0.
+pub data WorstCase { by: Total = 0, cause: Size = 0 }
 
-pub spec fn is_never_worse(table: Table, id: Int, worst: Lateness) -> Bool {
+pub spec fn is_never_worse(table: Table, id: Int, worst: WorstCase) -> Bool {
   every finish: Finish {
     if finish.is_within_budgets(table, id) and finish.late_by(table) > 0 {
       finish.late_by(table) < worst.by
@@ -25,7 +25,7 @@ pub spec fn is_never_worse(table: Table, id: Int, worst: Lateness) -> Bool {
   }
 }
 
-pub spec fn can_happen(table: Table, id: Int, worst: Lateness) -> Bool {
+pub spec fn can_happen(table: Table, id: Int, worst: WorstCase) -> Bool {
   any finish: Finish {
     finish.is_within_budgets(table, id)
       and finish.late_by(table) == worst.by
@@ -34,7 +34,7 @@ pub spec fn can_happen(table: Table, id: Int, worst: Lateness) -> Bool {
 }
 
 // Returns the most by which each task can finish past its period, by its id.
-pub fn worst_lateness(schedule: Schedule) -> List<Lateness> {
+pub fn worst_lateness(schedule: Schedule) -> List<WorstCase> {
   claim result.size == schedule.table.tasks.size
 
   // No run within the budgets makes a task any later, or just as late from a lower frame.
@@ -44,8 +44,8 @@ pub fn worst_lateness(schedule: Schedule) -> List<Lateness> {
   claim every id, worst in result { worst.by == 0 or can_happen(schedule.table, id, worst) }
 
   table = schedule.table
-  var worst = List.filled(table.tasks.size, Lateness {})
-  var delay = Lateness {}  // The latest that the frame can start.
+  var worst = List.filled(table.tasks.size, WorstCase {})
+  var delay = WorstCase {}  // How late the frame can start, which is how far the last can overrun.
 
   // Overruns can carry over into the second major frame. A third would add nothing, since a late
   // frame never falls further behind.
@@ -98,17 +98,17 @@ pub fn worst_lateness(schedule: Schedule) -> List<Lateness> {
 // that. `late_frame_catches_up` proves it.
 fn past_deadline(
   position: Size,
-  delay: Lateness,
+  delay: WorstCase,
   full: Total,
   critical: Total,
   deadline: Total,
-) -> Lateness {
-  if_on_time = Lateness { by: max(full - deadline, 0), cause: position }
-  if_late = Lateness { by: max(delay.by + critical - deadline, 0), cause: delay.cause }
+) -> WorstCase {
+  if_on_time = WorstCase { by: max(full - deadline, 0), cause: position }
+  if_late = WorstCase { by: max(delay.by + critical - deadline, 0), cause: delay.cause }
   worse(if_on_time, if_late)
 }
 
 // A tie goes to the lower frame.
-fn worse(a: Lateness, b: Lateness) -> Lateness {
+fn worse(a: WorstCase, b: WorstCase) -> WorstCase {
   if b.by > a.by or (b.by == a.by and b.cause < a.cause) { b } else { a }
 }

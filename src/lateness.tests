@@ -2,7 +2,7 @@ import sim
 import ./model { any_overbooked_case }
 import ./schedule_file
 
-fn worst_for(text: Str) -> List<Lateness> { worst_lateness(Schedule(schedule_file.parse(text))) }
+fn worst_for(text: Str) -> List<WorstCase> { worst_lateness(Schedule(schedule_file.parse(text))) }
 
 test "no run within the budgets is worse than the worst that's found" (length: u8) {
   case = any_overbooked_case()
@@ -28,7 +28,7 @@ test "a tie goes to the lowest frame, even when there's never time to recover in
     frame a o
     frame o a
     """)
-  expect worst[0] == Lateness { by: 1, cause: 1 }
+  expect worst[0] == WorstCase { by: 1, cause: 1 }
 }
 
 test "the last frame's overrun can reach the end of the next major frame" {
@@ -41,7 +41,7 @@ test "the last frame's overrun can reach the end of the next major frame" {
     frame
     frame a o
     """)
-  expect worst[0] == Lateness { by: 1, cause: 2 }
+  expect worst[0] == WorstCase { by: 1, cause: 2 }
 }
 
 test "the longest budgets don't overflow" {

@@ -1,6 +1,6 @@
 // The words of `check`'s overview and verdict, and of the warnings that every command gives.
 import unicode
-import ./lateness { Lateness }
+import ./lateness { WorstCase }
 import ./micros
 import ./schedule { Table, find_listed }
 
@@ -22,7 +22,7 @@ pub fn ok_line(table: Table) -> Text {
     + "The critical budgets fit, and each critical task is listed once in each period.\n"
 }
 
-pub fn not_ok_line(name: Str, worst: Lateness) -> Text {
+pub fn not_ok_line(name: Str, worst: WorstCase) -> Text {
   "not ok: {name} can finish {micros.text(worst.by)} past its period "
     + "when minor frame {worst.cause} uses its budgets\n"
 }

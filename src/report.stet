@@ -19,9 +19,9 @@ pub fn write_frame(edit out: Text, state: Dispatcher, frame: Frame, buffer: [Out
   out.add("frame {frame.number} at ")
   micros.write(edit out, i128(frame.number) * table.minor)
   out.add(": ")
-  if frame.started_late > 0 {
+  if frame.delay > 0 {
     out.add("started ")
-    micros.write(edit out, frame.started_late)
+    micros.write(edit out, frame.delay)
     out.add(" late; ")
   }
 
@@ -30,7 +30,7 @@ pub fn write_frame(edit out: Text, state: Dispatcher, frame: Frame, buffer: [Out
   if frame.overrun > 0 {
     out.add("; overran by ")
     micros.write(edit out, frame.overrun)
-  } else if frame.started_late > 0 {
+  } else if frame.delay > 0 {
     out.add("; recovered")
   }
 
@@ -73,11 +73,7 @@ pub fn summary(state: Dispatcher) -> Text {
     out.add("no overruns\n")
   } else {
     overruns = state.overruns.with_noun("overrun", "overruns")
-    ending = if state.lateness > 0 {
-      "still {micros.text(state.lateness)} late"
-    } else {
-      "recovered"
-    }
+    ending = if state.delay > 0 { "still {micros.text(state.delay)} late" } else { "recovered" }
 
     out.add("{overruns}, the worst by {micros.text(state.worst_overrun)}, {ending}\n")
   }

@@ -65,7 +65,7 @@ pub spec fn times_late(table: Table, start: Start, id: Int, count: Int) -> Int {
 // All that a run has to show for its frames so far. The lists have a count for each task.
 pub spec data State {
   frame: Int,
-  lateness: Int,
+  delay: Int,
   cause: Int,
   overruns: Int,
   worst_overrun: Int,
@@ -75,18 +75,18 @@ pub spec data State {
 }
 
 pub spec fn State.start(self, took: [Micros]) -> Start {
-  Start { frame: @frame, delay: @lateness, took }
+  Start { frame: @frame, delay: @delay, took }
 }
 
 // The state after one more frame, in which task `id` would take `took[id]`.
 pub spec fn next_state(table: Table, state: State, took: [Micros]) -> State {
   listed = listed_in(table, state.frame)
-  is_late = state.lateness > 0
+  is_late = state.delay > 0
   start = state.start(took)
   overrun = max(clock_after(table, start, listed.size) - table.minor, 0)
   State {
     frame: state.frame + 1,
-    lateness: overrun,
+    delay: overrun,
     cause: if overrun > 0 and not is_late { state.frame } else { state.cause },
     overruns: state.overruns + Int(overrun > 0),
     worst_overrun: max(state.worst_overrun, overrun),
@@ -119,8 +119,8 @@ pub spec fn state_at(table: Table, start: State, stretch: Timings, frame: Int) -
 
 // Whether a frame of that run starts on time, and doesn't overrun.
 pub spec fn is_quiet_at(table: Table, start: State, stretch: Timings, frame: Int) -> Bool {
-  state_at(table, start, stretch, frame).lateness == 0
-    and state_at(table, start, stretch, frame + 1).lateness == 0
+  state_at(table, start, stretch, frame).delay == 0
+    and state_at(table, start, stretch, frame + 1).delay == 0
 }
 
 // A stretch can be run in two goes.
@@ -135,7 +135,7 @@ pub proof fn resumes(table: Table, start: State, stretch: Timings, middle: Int, 
 
 // The state after a whole run, in whose nth frame task `id` would take `run[n][id]`.
 pub spec fn state_after(table: Table, run: [List<Micros>]) -> State {
-  claim result.frame == run.size and result.lateness >= 0
+  claim result.frame == run.size and result.delay >= 0
 
   if run.last() is some(took) {
     return next_state(table, state_after(table, run[..run.size - 1]), took)
@@ -144,7 +144,7 @@ pub spec fn state_after(table: Table, run: [List<Micros>]) -> State {
   counts = table.tasks.map(_ => 0)
   State {
     frame: 0,
-    lateness: 0,
+    delay: 0,
     cause: 0,
     overruns: 0,
     worst_overrun: 0,

@@ -54,8 +54,8 @@ pub fn Run.advance<E>(edit self, stretch: Timings, print: fn([u8]) fails E) {
   // A frame is reported with its own delay and overrun, and with the state that it left.
   claim before report.write_frame(_, state, frame, _) {
     state.state() == state_at(table, start, stretch, frame.number + 1)
-      and frame.started_late == state_at(table, start, stretch, frame.number).lateness
-      and frame.overrun == state.lateness
+      and frame.delay == state_at(table, start, stretch, frame.number).delay
+      and frame.overrun == state.delay
   }
 
   // The report is given that frame's own tasks: which were shed, and the times of the others.

@@ -41,7 +41,7 @@ spec fn begins_in(table: Table, frame: Int, bound: Bound, tasks: [TaskId], deadl
       and bound.cause == frame % table.frames.size)
 }
 
-proof fn bound_is_reached(table: Table, frame: Int, at: Int, found: Lateness) {
+proof fn bound_is_reached(table: Table, frame: Int, at: Int, found: WorstCase) {
   spec listed = listed_in(table, frame)
 
   require is_sound(table), frame >= 0, 0 <= at < listed.size
@@ -72,7 +72,7 @@ proof fn bound_is_reached(table: Table, frame: Int, at: Int, found: Lateness) {
 
 proof fn idle_run_is_on_time(table: Table, frames: Int) {
   decreases frames
-  claim state_after(table, idle_run(table, frames)).lateness == 0
+  claim state_after(table, idle_run(table, frames)).delay == 0
 
   if frames > 0 {
     idle_run_is_on_time(table, frames - 1)
@@ -88,7 +88,7 @@ proof fn slowest_run_is_latest(table: Table, frames: Int) {
   require is_sound(table)
   decreases frames
 
-  claim state.lateness == latest.by or latest.by == 0
+  claim state.delay == latest.by or latest.by == 0
   claim if latest.by > 0 { state.cause % table.frames.size == latest.cause }
 
   if frames > 0 {
