@@ -113,7 +113,7 @@ proof fn finish_is_bounded(table: Table, finish: Finish, id: Int) {
 proof fn start_is_bounded(table: Table, run: [List<Micros>]) {
   spec state = state_after(table, run)
 
-  require every frame, took in run { keeps_budgets(table, frame, took) }
+  require every frame, took in run { listed_tasks_keep_budgets(table, frame, took) }
   decreases run.size
 
   claim is_no_worse(
@@ -174,43 +174,5 @@ proof fn carried_delay_never_grows(table: Table, position: Int) {
     // At worst a late frame takes its critical budgets, as `past_deadline` explains. They fit, so
     // it adds nothing to the delay.
     prove critical_budget(table, listed_in(table, position - 1)) <= table.minor
-  }
-}
-
-// If every frame's budgets all fit, no frame can start late, and no task can end late.
-pub proof fn fitting_table_is_never_late(table: Table) {
-  require every frame in table.frames { full_budget(table, frame) <= table.minor }
-  claim if is_sound(table) { is_never_late(table) }
-
-  if is_sound(table) {
-    prove every id in 0..table.tasks.size { is_always_in_time(table, id) } by {
-      prove every finish: Finish {
-        if finish.is_within_budgets(table, id) { finish.late_by(table) == 0 }
-      } by {
-        fitting_frames_start_on_time(table, finish.earlier)
-        clock_is_bounded(
-          table,
-          state_after(table, finish.earlier).start(finish.took),
-          finish.at + 1,
-        )
-      }
-    }
-  }
-}
-
-proof fn fitting_frames_start_on_time(table: Table, run: [List<Micros>]) {
-  require every listed in table.frames { full_budget(table, listed) <= table.minor }
-  require every frame, took in run { keeps_budgets(table, frame, took) }
-  decreases run.size
-  claim state_after(table, run).delay == 0
-
-  if run.last() is some(took) {
-    earlier = run[..run.size - 1]
-    fitting_frames_start_on_time(table, earlier)
-    clock_is_bounded(
-      table,
-      state_after(table, earlier).start(took),
-      listed_in(table, earlier.size).size,
-    )
   }
 }

@@ -5,16 +5,14 @@
 // *recovered* once a frame ends by its deadline again.
 part fast
 
-import ./frame_time {
-  fitting_frame_loses_nothing, late_frame_catches_up, on_time_frame_takes_budgets,
-  runs_within_budgets,
-}
+import ./frame_time { clock_at_budgets, fitting_frame_loses_nothing, late_frame_catches_up }
 import ./listings { count_listings }
 import ./micros { Micros, Total }
 import ./periods { is_once_per_period, listed_once_per_period }
 import ./rules {
   Start, State, clock_after, is_quiet_at, is_shed, listed_in, next_state, past_period, state_at,
-  times_late, times_listed, times_shed, times_taken,
+  times_late, times_listed, times_shed, times_taken, listed_tasks_keep_budgets,
+  unshed_tasks_keep_budgets,
 }
 import ./schedule { Count, Schedule, Table, TaskId, critical_budget, full_budget, is_overbooked }
 import ./timings { Timings }
@@ -176,14 +174,14 @@ pub fn Dispatcher.dispatch(edit self, timings: Timings, edit outcomes: [Outcome]
 
   // Whatever their order, if the tasks that run keep to their budgets, a late frame recovers or
   // wins back all of its spare time. So it doesn't fall further behind.
-  claim if was_late and runs_within_budgets(table, start) {
+  claim if was_late and unshed_tasks_keep_budgets(table, start) {
     @delay <= max(old @delay - (table.minor - critical_budget(table, listed)), 0)
       and @delay <= old @delay
   }
 
   // A frame that starts on time loses nothing, if its budgets fit and no task exceeds its own.
   claim if not was_late and full_budget(table, listed) <= table.minor {
-    if every id in listed { took[id] <= table.tasks[id].budget } {
+    if listed_tasks_keep_budgets(table, start.frame, took) {
       @delay == 0 and @tallies == old @tallies
     }
   }
@@ -260,7 +258,7 @@ pub fn Dispatcher.dispatch(edit self, timings: Timings, edit outcomes: [Outcome]
 
   @frame += 1
   proof listed_once_per_period(table, @frame)
-  proof on_time_frame_takes_budgets(table, start, listed.size)
+  proof clock_at_budgets(table, start, listed.size)
   proof late_frame_catches_up(table, start, listed.size)
   proof fitting_frame_loses_nothing(table, start)
   prove every at in 0..listed.size {

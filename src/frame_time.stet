@@ -1,13 +1,15 @@
 // What the rules say of the time that one frame takes.
+import ./micros { Micros }
 import ./rules {
-  Start, clock_after, is_shed, keeps_budgets, listed_in, past_period, times_late, times_shed,
+  Start, clock_after, listed_tasks_keep_budgets, listed_in, past_period, times_late, times_shed,
+  unshed_tasks_keep_budgets,
 }
 import ./schedule { Table, critical_budget, full_budget }
 
 pub proof fn clock_is_bounded(table: Table, start: Start, count: Int) {
   spec listed = listed_in(table, start.frame)
 
-  require keeps_budgets(table, start.frame, start.took), 0 <= count <= listed.size
+  require listed_tasks_keep_budgets(table, start.frame, start.took), 0 <= count <= listed.size
   decreases count
 
   claim clock_after(table, start, count) <= start.delay + full_budget(table, listed[..count])
@@ -23,24 +25,33 @@ pub proof fn clock_never_goes_back(table: Table, start: Start, first: Int, last:
   if first < last { clock_never_goes_back(table, start, first, last - 1) }
 }
 
-pub proof fn on_time_frame_takes_budgets(table: Table, start: Start, count: Int) {
+// Three sets of times that the tasks may take, by their ids.
+pub spec fn idle_times(table: Table) -> List<Micros> { table.tasks.map(_ => Micros(0)) }
+
+pub spec fn full_times(table: Table) -> List<Micros> { table.tasks.map(task => task.budget) }
+
+// With these, it makes no difference which optional tasks are shed.
+pub spec fn critical_only_times(table: Table) -> List<Micros> {
+  table.tasks.map(task => if task.kind is :critical(_) { task.budget } else { Micros(0) })
+}
+
+pub proof fn clock_at_budgets(table: Table, start: Start, count: Int) {
   spec listed = listed_in(table, start.frame)
+  spec spent = clock_after(table, start, count) - start.delay
 
   require 0 <= count <= listed.size
   decreases count
 
-  claim if start.delay == 0 and start.took == table.tasks.map(task => task.budget) {
-    clock_after(table, start, count) == full_budget(table, listed[..count])
+  claim if start.took == idle_times(table) { spent == 0 }
+  claim if start.took == critical_only_times(table) {
+    spent == critical_budget(table, listed[..count])
   }
 
-  if count > 0 { on_time_frame_takes_budgets(table, start, count - 1) }
-}
-
-// Whether the tasks that run keep to their budgets. A shed task's time doesn't matter.
-pub spec fn runs_within_budgets(table: Table, start: Start) -> Bool {
-  every at, id in listed_in(table, start.frame) {
-    is_shed(table, start, at) or (start.took.get(id) else 0) <= table.tasks[id].budget
+  claim if start.took == full_times(table) and start.delay == 0 {
+    spent == full_budget(table, listed[..count])
   }
+
+  if count > 0 { clock_at_budgets(table, start, count - 1) }
 }
 
 // Either only critical tasks have run, or the rest of them can still end inside the frame.
@@ -51,7 +62,7 @@ pub proof fn late_frame_catches_up(table: Table, start: Start, count: Int) {
   require 0 <= count <= listed.size
   decreases count
 
-  claim if start.delay > 0 and runs_within_budgets(table, start) {
+  claim if start.delay > 0 and unshed_tasks_keep_budgets(table, start) {
     clock <= start.delay + critical_budget(table, listed[..count])
       or clock + critical_budget(table, listed[count..]) <= table.minor
   }
@@ -62,7 +73,7 @@ pub proof fn late_frame_catches_up(table: Table, start: Start, count: Int) {
 pub proof fn fitting_frame_loses_nothing(table: Table, start: Start) {
   spec listed = listed_in(table, start.frame)
   spec fits = start.delay == 0
-    and keeps_budgets(table, start.frame, start.took)
+    and listed_tasks_keep_budgets(table, start.frame, start.took)
     and full_budget(table, listed) <= table.minor
 
   require start.frame >= 0

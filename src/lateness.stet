@@ -4,11 +4,14 @@
 // after it either recovers, or wins back at least the time that its critical budgets leave spare.
 part bounds, witnesses
 
-import ./frame_time { clock_never_goes_back, late_frame_catches_up, clock_is_bounded }
+import ./frame_time {
+  clock_at_budgets, clock_is_bounded, clock_never_goes_back, critical_only_times, full_times,
+  idle_times, late_frame_catches_up,
+}
 import ./micros { Micros, Total }
 import ./rules {
-  Finish, Start, clock_after, is_always_in_time, is_never_late, keeps_budgets, listed_in,
-  past_period, state_after,
+  Finish, Start, clock_after, is_always_in_time, is_never_late, listed_tasks_keep_budgets,
+  listed_in, past_period, state_after,
 }
 import ./schedule { Schedule, Table, TaskId, critical_budget, full_budget, is_sound }
 

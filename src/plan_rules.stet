@@ -191,3 +191,41 @@ proof fn kept_tasks_stay(table: Table, kept: [TaskId], cut: Int, middle: [TaskId
     (kept[..cut] + middle + kept[cut..] + last).filter(id => is_listed(table.frames, id)) == kept
   }
 }
+
+// If every frame's budgets all fit, no frame can start late, and no task can end late.
+proof fn fitting_table_is_never_late(table: Table) {
+  require all_fit(table)
+  claim if is_sound(table) { is_never_late(table) }
+
+  if is_sound(table) {
+    prove every id in 0..table.tasks.size { is_always_in_time(table, id) } by {
+      prove every finish: Finish {
+        if finish.is_within_budgets(table, id) { finish.late_by(table) == 0 }
+      } by {
+        fitting_frames_start_on_time(table, finish.earlier)
+        clock_is_bounded(
+          table,
+          state_after(table, finish.earlier).start(finish.took),
+          finish.at + 1,
+        )
+      }
+    }
+  }
+}
+
+proof fn fitting_frames_start_on_time(table: Table, run: [List<Micros>]) {
+  require all_fit(table)
+  require every frame, took in run { listed_tasks_keep_budgets(table, frame, took) }
+  decreases run.size
+  claim state_after(table, run).delay == 0
+
+  if run.last() is some(took) {
+    earlier = run[..run.size - 1]
+    fitting_frames_start_on_time(table, earlier)
+    clock_is_bounded(
+      table,
+      state_after(table, earlier).start(took),
+      listed_in(table, earlier.size).size,
+    )
+  }
+}

@@ -1,13 +1,15 @@
 // Fills in a draft's frames. The tasks that it lists are *kept*, and the others are *placed*.
 part plan_rules
 
-import ./lateness { fitting_table_is_never_late }
+import ./frame_time { clock_is_bounded }
 import ./micros { Micros, Total }
 import ./placing { NoRoom, Spot, is_within, place, taken }
-import ./rules { is_never_late }
+import ./rules {
+  Finish, is_always_in_time, is_never_late, listed_in, listed_tasks_keep_budgets, state_after,
+}
 import ./schedule {
   Count, Draft, Fault, Rejected, Schedule, Table, TaskId, find_listed, full_budget, is_listed,
-  period_fault,
+  is_sound, period_fault,
 }
 import ./search { GaveUp }
 import ./spacing { Job, has_no_way, is_way, load }

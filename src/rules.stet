@@ -154,8 +154,16 @@ pub spec fn state_after(table: Table, run: [List<Micros>]) -> State {
   }
 }
 
-pub spec fn keeps_budgets(table: Table, frame: Int, took: [Micros]) -> Bool {
+// No task that the frame lists would exceed its budget, even one that's shed.
+pub spec fn listed_tasks_keep_budgets(table: Table, frame: Int, took: [Micros]) -> Bool {
   every id in listed_in(table, frame) { (took.get(id) else 0) <= table.tasks[id].budget }
+}
+
+// This asks less, since a shed task's time doesn't matter.
+pub spec fn unshed_tasks_keep_budgets(table: Table, start: Start) -> Bool {
+  every at, id in listed_in(table, start.frame) {
+    is_shed(table, start, at) or (start.took.get(id) else 0) <= table.tasks[id].budget
+  }
 }
 
 // One time that a task finishes. It's at position `at` of the frame that follows the `earlier`
@@ -165,8 +173,8 @@ pub spec data Finish { earlier: List<List<Micros>>, took: List<Micros>, at: Int 
 // Whether it's this task that finishes, in a run where no task has exceeded its budget.
 pub spec fn Finish.is_within_budgets(self, table: Table, id: Int) -> Bool {
   listed_in(table, @earlier.size).get(@at) == id
-    and keeps_budgets(table, @earlier.size, @took)
-    and every frame, took in @earlier { keeps_budgets(table, frame, took) }
+    and listed_tasks_keep_budgets(table, @earlier.size, @took)
+    and every frame, took in @earlier { listed_tasks_keep_budgets(table, frame, took) }
 }
 
 pub spec fn Finish.late_by(self, table: Table) -> Int {

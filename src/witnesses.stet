@@ -1,36 +1,29 @@
 // The runs that reach the bounds, which show that no alarm is false.
 part of lateness
 
-spec fn budgets(table: Table) -> List<Micros> { table.tasks.map(task => task.budget) }
-
-// With these times, it makes no difference which optional tasks are shed.
-spec fn critical_budgets(table: Table) -> List<Micros> {
-  table.tasks.map(task => if task.kind is :critical(_) { task.budget } else { Micros(0) })
-}
-
 // A run in which no task takes any time.
 spec fn idle_run(table: Table, frames: Int) -> [List<Micros>] {
   claim result.size == max(frames, 0)
-  claim every frame, took in result { keeps_budgets(table, frame, took) }
+  claim every frame, took in result { listed_tasks_keep_budgets(table, frame, took) }
 
   if frames <= 0 { return [] }
-  idle_run(table, frames - 1) + [table.tasks.map(_ => Micros(0))]
+  idle_run(table, frames - 1) + [idle_times(table)]
 }
 
 // A run that leaves the next frame as late as it can be. It's idle until the frame that's to blame,
 // in which each task takes its budget. From there on, only the critical tasks take any time.
 spec fn slowest_run(table: Table, frames: Int) -> [List<Micros>] {
   claim result.size == max(frames, 0)
-  claim every frame, took in result { keeps_budgets(table, frame, took) }
+  claim every frame, took in result { listed_tasks_keep_budgets(table, frame, took) }
 
   if frames <= 0 { return [] }
   last = frames - 1
   is_fresh =
     begins_in(table, last, latest_start(table, frames), listed_in(table, last), table.minor)
   if is_fresh {
-    idle_run(table, last) + [budgets(table)]
+    idle_run(table, last) + [full_times(table)]
   } else {
-    slowest_run(table, last) + [critical_budgets(table)]
+    slowest_run(table, last) + [critical_only_times(table)]
   }
 }
 
@@ -54,7 +47,7 @@ proof fn bound_is_reached(table: Table, frame: Int, at: Int, found: WorstCase) {
     period_end = (period - frame % table.frames.size % period) * table.minor
     is_fresh = begins_in(table, frame, as_bound(found), tasks, period_end)
     earlier = if is_fresh { idle_run(table, frame) } else { slowest_run(table, frame) }
-    took = if is_fresh { budgets(table) } else { critical_budgets(table) }
+    took = if is_fresh { full_times(table) } else { critical_only_times(table) }
     finish = Finish { earlier, took, at }
 
     idle_run_is_on_time(table, frame)
@@ -76,7 +69,7 @@ proof fn idle_run_is_on_time(table: Table, frames: Int) {
 
   if frames > 0 {
     idle_run_is_on_time(table, frames - 1)
-    start = state_after(table, idle_run(table, frames - 1)).start(table.tasks.map(_ => Micros(0)))
+    start = state_after(table, idle_run(table, frames - 1)).start(idle_times(table))
     clock_at_budgets(table, start, listed_in(table, frames - 1).size)
   }
 }
@@ -96,30 +89,15 @@ proof fn slowest_run_is_latest(table: Table, frames: Int) {
     slowest_run_is_latest(table, last)
     idle_run_is_on_time(table, last)
     count = listed_in(table, last).size
-    clock_at_budgets(table, state_after(table, idle_run(table, last)).start(budgets(table)), count)
     clock_at_budgets(
       table,
-      state_after(table, slowest_run(table, last)).start(critical_budgets(table)),
+      state_after(table, idle_run(table, last)).start(full_times(table)),
+      count,
+    )
+    clock_at_budgets(
+      table,
+      state_after(table, slowest_run(table, last)).start(critical_only_times(table)),
       count,
     )
   }
-}
-
-proof fn clock_at_budgets(table: Table, start: Start, count: Int) {
-  spec listed = listed_in(table, start.frame)
-  spec spent = clock_after(table, start, count) - start.delay
-
-  require 0 <= count <= listed.size
-  decreases count
-
-  claim if start.took == table.tasks.map(_ => Micros(0)) { spent == 0 }
-  claim if start.took == critical_budgets(table) {
-    spent == critical_budget(table, listed[..count])
-  }
-
-  claim if start.took == budgets(table) and start.delay == 0 {
-    spent == full_budget(table, listed[..count])
-  }
-
-  if count > 0 { clock_at_budgets(table, start, count - 1) }
 }
