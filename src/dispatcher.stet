@@ -3,16 +3,18 @@
 // A frame *overruns* if it ends after its deadline. The next one then starts late, and sheds each
 // optional task that wouldn't leave time for the critical ones after it. The schedule has
 // *recovered* once a frame ends by its deadline again.
-part fast
+part dispatch_claims, fast
 
-import ./frame_time { clock_at_budgets, fitting_frame_loses_nothing, late_frame_catches_up }
+import ./frame_time {
+  clock_at_budgets, clock_never_goes_back, fits_on_time, fitting_frame_loses_nothing, full_times,
+  late_frame_catches_up, loses_nothing,
+}
 import ./listings { count_listings }
 import ./micros { Micros, Total }
 import ./periods { is_once_per_period, listed_once_per_period }
 import ./rules {
   Start, State, clock_after, is_quiet_at, is_shed, listed_in, next_state, past_period, state_at,
-  times_late, times_listed, times_shed, times_taken, listed_tasks_keep_budgets,
-  unshed_tasks_keep_budgets,
+  times_late, times_listed, times_shed, times_taken, unshed_tasks_keep_budgets,
 }
 import ./schedule { Count, Schedule, Table, TaskId, critical_budget, full_budget, is_overbooked }
 import ./timings { Timings }
@@ -98,7 +100,25 @@ pub fn outcome_buffer(table: Table) -> List<Outcome> {
   List.filled(size, Outcome { task: 0, fate: :shed })
 }
 
-// Runs the next frame, and writes what became of each of its tasks to the start of `outcomes`.
+// Chooses which of a frame's tasks are shed. A late frame has `reserved` the budgets of the
+// critical tasks that are still to run.
+type Shedder = on_time | late(reserved: i128)
+
+fn Shedder.new(table: Table, tasks: [TaskId], delay: Total) -> Shedder {
+  if delay > 0 { :late(table.critical_load(tasks)) } else { :on_time }
+}
+
+// The program's main rule. It's asked of each task in order, when its turn comes at `clock`.
+fn Shedder.must_shed(edit self, table: Table, id: TaskId, clock: Total) -> Bool {
+  :late(reserved) = edit self else return false
+  task = table.tasks[id]
+  if task.kind is :optional(_) { return clock + task.budget + reserved > table.minor }
+  reserved -= task.budget
+  false
+}
+
+// Runs the next frame, and writes what became of each of its tasks to the start of `outcomes`. The
+// terms that its claims use are in src/dispatch_claims.stet.
 pub fn Dispatcher.dispatch(edit self, timings: Timings, edit outcomes: [Outcome]) -> Frame {
   require timings.took.size == @schedule.table.tasks.size
   require outcomes.size >= @schedule.table.tasks_in(@frame).size
@@ -107,195 +127,86 @@ pub fn Dispatcher.dispatch(edit self, timings: Timings, edit outcomes: [Outcome]
   claim terminates
 
   spec table = (old @schedule).table
-  spec listed = listed_in(table, old @frame)
-  spec took = times_taken(table, timings, old @frame)
-  spec was_late = old @delay > 0
-  spec start = Start { frame: old @frame, delay: old @delay, took }
+  spec start = (old self).state().start(times_taken(table, timings, old @frame))
 
-  // Frames follow each other, with none left out.
-  claim @frame == old @frame + 1 and @schedule == old @schedule
-  claim result == Frame { number: old @frame, delay: old @delay, overrun: @delay }
+  // It makes one step of a run, just as src/rules.stet says.
+  claim @state() == next_state(table, (old self).state(), start.took)
+  claim sheds_by_the_rules(table, start, outcomes)
+  claim times_by_the_rules(table, start, outcomes)
 
-  // Each listed task runs, in order, unless the rules say that it's shed.
-  claim every at, id in listed {
-    outcomes[at].task == id and (outcomes[at].fate is :shed) == is_shed(table, start, at)
-  }
-
-  // Whatever the rules say, a frame that starts on time runs all of its tasks.
-  claim if not was_late {
-    every at in 0..listed.size { outcomes[at].fate is :ran(_, _) }
-  }
-
-  // A late frame runs an optional task exactly when there's time left for both its budget and the
-  // critical budgets after it.
-  claim if was_late {
-    every at, id in listed {
-      left = table.minor - start.delay - time_used(outcomes[..at])
-      task = table.tasks[id]
-      needed = task.budget + critical_budget(table, listed[at + 1..])
-      match outcomes[at].fate {
-        :ran(_, _) => task.kind is :critical(_) or needed <= left
-        :shed => needed > left
-      }
-    }
-  }
-
-  // An overrun is always detected, and measured exactly.
-  claim @delay == max(clock_after(table, start, listed.size) - table.minor, 0)
-  claim @overruns == old @overruns + Int(@delay > 0)
-  claim @worst_overrun == max(old @worst_overrun, @delay)
-  claim @cause == if @delay > 0 and not was_late { old @frame } else { old @cause }
-
-  // A task that ran is given its own time, and how far past its period it ended by the clock.
-  claim every at, id in listed {
-    if outcomes[at].fate is :ran(time, late_by) {
-      time == took[id] and late_by == past_period(table, start, at)
-    }
-  }
-
-  // Each run, each shed and each late finish is counted once, against its own task.
-  claim every id, runs in @runs.by_task {
-    runs
-      == (old @runs).by_task[id] + outcomes[..listed.size].count(
-        outcome => outcome.task == id and outcome.fate is :ran(_, _)
-      )
-  }
-
-  claim every id, tally in @tallies {
-    tally.shed == (old @tallies)[id].shed + times_shed(table, start, id, listed.size)
-  }
-
-  claim every id, tally in @tallies {
-    tally.late == (old @tallies)[id].late + times_late(table, start, id, listed.size)
-  }
-
-  // Together, those make one step of a run.
-  claim @state() == next_state(table, (old self).state(), took)
-
-  // Whatever their order, if the tasks that run keep to their budgets, a late frame recovers or
-  // wins back all of its spare time. So it doesn't fall further behind.
-  claim if was_late and unshed_tasks_keep_budgets(table, start) {
-    @delay <= max(old @delay - (table.minor - critical_budget(table, listed)), 0)
-      and @delay <= old @delay
-  }
-
-  // A frame that starts on time loses nothing, if its budgets fit and no task exceeds its own.
-  claim if not was_late and full_budget(table, listed) <= table.minor {
-    if listed_tasks_keep_budgets(table, start.frame, took) {
-      @delay == 0 and @tallies == old @tallies
-    }
-  }
+  // These are a second check. They restate those rules, or say what has to follow from them.
+  claim is_next_frame(old self, self, result)
+  claim runs_all_if_on_time(table, start, outcomes)
+  claim runs_what_fits_if_late(table, start, outcomes)
+  claim records_overrun(old self, self, start)
+  claim counts_each_fate(old self, self, start, outcomes)
+  claim catches_up_if_late(table, start, result.overrun)
+  claim loses_nothing_if_it_fits(old self, self, start)
+  claim is_quiet_if_budgets_fit(table, start, timings, result)
 
   // A quiet frame changes nothing that's stored but the frame number.
   claim if result.is_quiet() {
     identical(self, Dispatcher { ..old self, frame: @frame, runs: @runs })
   }
 
-  // A frame that starts on time and takes its budgets is quiet just if they fit.
-  claim if not was_late and old @frame != timings.last {
-    result.is_quiet() == (full_budget(table, listed) <= table.minor)
-  }
-
+  number = @frame
   delay = @delay
-  var clock: i128 = delay  // The time since this frame was due to start.
-  tasks = @schedule.table.tasks_in(@frame)
-  times = timings.in_frame(@schedule, @frame)
+  took = timings.in_frame(@schedule, number)
+  end = take_turns(@schedule.table, number, delay, took, edit outcomes, edit @tallies)
+  @runs = proof_only(@runs.plus(outcomes[..listed_in(table, number).size]))
 
-  // A late frame reserves the budgets of the critical tasks that are still to run.
-  var reserved: i128 = if delay > 0 { @schedule.table.critical_load(tasks) } else { 0 }
-  for at, id in tasks {
-    invariant clock == clock_after(table, start, at)
-    invariant if was_late { reserved == critical_budget(table, listed[at..]) }
-    invariant every done in 0..at {
-      if outcomes[done].fate is :ran(time, past) {
-        time == took[listed[done]] and past == past_period(table, start, done)
-      }
-    }
-
-    invariant @runs.by_task.size == @tallies.size and every task, runs in @runs.by_task {
-      runs
-        == (old @runs).by_task[task]
-          + listed[..at].count_of(task)
-          - times_shed(table, start, task, at)
-    }
-
-    invariant every task, runs in @runs.by_task {
-      runs
-        == (old @runs).by_task[task]
-          + outcomes[..at].count(outcome => outcome.task == task and outcome.fate is :ran(_, _))
-    }
-
-    invariant every task, tally in @tallies {
-      tally.shed == (old @tallies)[task].shed + times_shed(table, start, task, at)
-    }
-
-    invariant every task, tally in @tallies {
-      tally.late == (old @tallies)[task].late + times_late(table, start, task, at)
-    }
-
-    budget = @schedule.budgets[id]
-    is_critical = @schedule.table.is_critical(id)
-    if delay > 0 and is_critical { reserved -= budget }
-    if delay > 0 and not is_critical and clock + budget + reserved > @schedule.table.minor {
-      @tallies[id].shed += 1
-      outcomes[at] = Outcome { task: id, fate: :shed }
-    } else {
-      clock += times[id]
-      @runs = proof_only(Runs { by_task: @runs.by_task.with_item_at(id, @runs.by_task[id] + 1) })
-      late_by = time_past_period(@schedule.table, id, @frame, clock)
-      prove late_by == past_period(table, start, at)
-      if late_by > 0 { @tallies[id].late += 1 }
-      outcomes[at] = Outcome { task: id, fate: :ran(times[id], late_by) }
-    }
-  }
-
-  @delay = max(clock - @schedule.table.minor, 0)
-  if @delay > 0 {
-    if delay == 0 { @cause = @frame }
+  overrun = max(end - @schedule.table.minor, 0)
+  if overrun > 0 {
+    if delay == 0 { @cause = number }
     @overruns += 1
-    @worst_overrun = max(@worst_overrun, @delay)
+    @worst_overrun = max(@worst_overrun, overrun)
   }
 
   @frame += 1
-  proof listed_once_per_period(table, @frame)
-  proof clock_at_budgets(table, start, listed.size)
-  proof late_frame_catches_up(table, start, listed.size)
-  proof fitting_frame_loses_nothing(table, start)
-  prove every at in 0..listed.size {
-    clock_after(table, start, at) == start.delay + time_used(outcomes[..at])
-  } by {
-    outcomes_add_up(table, start, outcomes, at)
-  }
-
-  // Comparing the lists one at a time keeps the proof quick.
-  spec expected = next_state(table, (old self).state(), took)
-  prove @runs.by_task == expected.ran
-  prove @tallies.map(tally => tally.shed) == expected.shed
-  prove @tallies.map(tally => tally.late) == expected.late
-
-  Frame { number: @frame - 1, delay: delay, overrun: @delay }
+  @delay = overrun
+  proof follows_from_the_rules(old self, start, outcomes)
+  Frame { number, delay, overrun }
 }
 
-spec fn time_used(outcomes: [Outcome]) -> Int {
-  outcomes.sum(outcome => if outcome.fate is :ran(took, _) { took } else { 0 })
-}
+// Runs or sheds each of a frame's tasks, in order, and returns when the last one ends. Task `id`
+// would take `took[id]`. Times are measured from when the frame was due to start.
+inline fn take_turns(
+  table: Table,
+  frame: Count,
+  delay: Total,
+  took: [Micros],
+  edit outcomes: [Outcome],
+  edit tallies: [Tally],
+) -> Total {
+  proved require outcomes.size >= table.tasks_in(frame).size
+  proved require took.size == tallies.size == table.tasks.size
 
-proof fn outcomes_add_up(table: Table, start: Start, outcomes: [Outcome], count: Int) {
-  spec listed = listed_in(table, start.frame)
+  spec start = Start { frame, delay, took }
+  spec listed = listed_in(table, frame)
+  claim result == clock_after(table, start, listed.size)
+  claim sheds_by_the_rules(table, start, outcomes)
+  claim times_by_the_rules(table, start, outcomes)
+  claim are_tallied(table, start, listed.size, old tallies, tallies)
 
-  require 0 <= count <= listed.size <= outcomes.size
-  require every at, id in listed {
-    match outcomes[at].fate {
-      :ran(took, _) => not is_shed(table, start, at) and start.took.get(id) == took
-      :shed => is_shed(table, start, at)
+  tasks = table.tasks_in(frame)
+  var clock = delay, shedder = Shedder.new(table, tasks, delay)
+  for at, id in tasks {
+    invariant clock == clock_after(table, start, at)
+    invariant shedder.is_ready_for(table, delay, listed[at..])
+    invariant are_tallied(table, start, at, old tallies, tallies)
+
+    if shedder.must_shed(table, id, clock) {
+      tallies[id].shed += 1
+      outcomes[at] = Outcome { task: id, fate: :shed }
+    } else {
+      clock += took[id]
+      late_by = time_past_period(table, id, frame, clock)
+      if late_by > 0 { tallies[id].late += 1 }
+      outcomes[at] = Outcome { task: id, fate: :ran(took[id], late_by) }
     }
   }
 
-  decreases count
-
-  claim clock_after(table, start, count) == start.delay + time_used(outcomes[..count])
-
-  if count > 0 { outcomes_add_up(table, start, outcomes, count - 1) }
+  clock
 }
 
 // How long after the end of its period a task finished, or 0 if it was in time or optional.

@@ -1,7 +1,7 @@
 // What the rules say of the time that one frame takes.
 import ./micros { Micros }
 import ./rules {
-  Start, clock_after, listed_tasks_keep_budgets, listed_in, past_period, times_late, times_shed,
+  Start, clock_after, listed_in, listed_tasks_keep_budgets, past_period, times_late, times_shed,
   unshed_tasks_keep_budgets,
 }
 import ./schedule { Table, critical_budget, full_budget }
@@ -70,22 +70,29 @@ pub proof fn late_frame_catches_up(table: Table, start: Start, count: Int) {
   if count > 0 { late_frame_catches_up(table, start, count - 1) }
 }
 
+// Whether a frame starts on time, its budgets fit, and no task would exceed its own.
+pub spec fn fits_on_time(table: Table, start: Start) -> Bool {
+  start.delay == 0
+    and listed_tasks_keep_budgets(table, start.frame, start.took)
+    and full_budget(table, listed_in(table, start.frame)) <= table.minor
+}
+
+// Whether a frame ends by its deadline, with no task shed or late.
+pub spec fn loses_nothing(table: Table, start: Start) -> Bool {
+  count = listed_in(table, start.frame).size
+  clock_after(table, start, count) <= table.minor and every id in 0..table.tasks.size {
+    times_shed(table, start, id, count) == 0 and times_late(table, start, id, count) == 0
+  }
+}
+
 pub proof fn fitting_frame_loses_nothing(table: Table, start: Start) {
   spec listed = listed_in(table, start.frame)
-  spec fits = start.delay == 0
-    and listed_tasks_keep_budgets(table, start.frame, start.took)
-    and full_budget(table, listed) <= table.minor
 
   require start.frame >= 0
 
-  claim if fits {
-    clock_after(table, start, listed.size) <= table.minor and every id in 0..table.tasks.size {
-      times_shed(table, start, id, listed.size) == 0
-        and times_late(table, start, id, listed.size) == 0
-    }
-  }
+  claim if fits_on_time(table, start) { loses_nothing(table, start) }
 
-  if fits {
+  if fits_on_time(table, start) {
     clock_is_bounded(table, start, listed.size)
     prove every at in 0..listed.size { past_period(table, start, at) == 0 }
   }

@@ -9,10 +9,7 @@ import ./frame_time {
   idle_times, late_frame_catches_up,
 }
 import ./micros { Micros, Total }
-import ./rules {
-  Finish, Start, clock_after, is_always_in_time, is_never_late, listed_tasks_keep_budgets,
-  listed_in, past_period, state_after,
-}
+import ./rules { Finish, listed_in, listed_tasks_keep_budgets, state_after }
 import ./schedule { Schedule, Table, TaskId, critical_budget, full_budget, is_sound }
 
 // The most by which some work can pass a deadline. `cause` is the minor frame that started on time

@@ -1,7 +1,7 @@
 // How long the tasks take in a stretch of frames. A run is a series of these stretches.
 import ./micros { Micros }
 import ./rules { listed_in }
-import ./schedule { Count, Schedule, TaskId }
+import ./schedule { Count, Schedule }
 
 // The frame after it has to have a number too.
 pub type FrameNumber = Int where 0 <= it < Int.max_value()
