@@ -132,3 +132,43 @@ test "wherever the steps run out, jobs that a way was found for get spots that f
     }
   }
 }
+
+// Returns the fewest steps with which `is_done` is true. More steps must never make it false.
+fn fewest_steps(is_done: fn(Count) -> Bool) -> Count {
+  var low: Count = 0, high: Count = plenty
+  while low < high {
+    middle = (low + high) / 2
+    if is_done(middle) { high = middle } else { low = middle + 1 }
+  }
+
+  low
+}
+
+// Returns the steps that it takes to find a way or that there's none, and to settle every choice.
+fn steps_for(spare: [Micros], pairs: [(Int, Int)]) -> (Count, Count) {
+  jobs = jobs_of(pairs)
+  to_answer = fewest_steps(steps => {
+    _ = place(spare, jobs, steps) catch e { return e is NoRoom(_) }
+    true
+  })
+
+  to_settle = fewest_steps(steps => {
+    placement = place(spare, jobs, steps) catch e { return e is NoRoom(_) }
+    placement.is_preferred
+  })
+
+  (to_answer, to_settle)
+}
+
+// A change to any of these counts would change what `plan` prints for some draft.
+test "a search takes just as many steps as it always has" {
+  expect steps_for([12, 12], [(6, 2), (6, 2), (4, 2), (4, 2), (4, 2)]) == (1002, 1184)
+  expect steps_for(List.filled(20, Micros(100)), List.filled_by(21, n => (60 + n, 20)))
+    == (1976, 1976)
+  expect steps_for(List.filled(20, Micros(100)), List.filled(12, (20, 4)) + [(90, 20)])
+    == (556, 3267)
+
+  // Even budgets can't fill odd frames, and the search starts again many times before it can tell.
+  even = List.filled_by(11, n => (2 * (100 + n * n * n), 2))
+  expect steps_for([4125, 4125], even) == (142_760, 142_760)
+}
