@@ -1,6 +1,7 @@
 // Shows by counting that jobs can't all fit, where a search would try each way of swapping them.
 part weights
 
+import ./effort
 import ./micros { Micros, Total }
 import ./schedule { Count, Positive }
 import ./spacing { Job, has_frame, has_no_way, is_way, load, rooms }
@@ -31,11 +32,11 @@ pub fn is_crowded(spare: [Micros], jobs: [Job], span: Positive, edit steps: Coun
   spec room = sorted
   sorted.sort()
   groups = grouped(sorted)
-  steps += spare.size + 20 * span + 20 * jobs.size
+  steps += effort.to_group(spare.size, span, jobs.size)
 
   for unit in Set.of(inside.map(job => job.budget)) {
     if unit == 0 { continue }
-    steps += 6 * (inside.size + groups.size)
+    steps += effort.to_weigh(inside.size, groups.size)
     for scale in [Scale.whole(unit), Scale.exact(unit)] {
       if demand(scale, inside, span) > supply(scale, groups) {
         proof permutation_sum(sorted, room, time => weight(scale, time))

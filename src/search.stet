@@ -4,6 +4,7 @@
 // takes. The jobs that have most often found no room go first, and it starts again now and then to
 // move them up. A few jobs that clash are then tried on their own, however many others there are.
 import ./crowding { is_crowded }
+import ./effort
 import ./micros { Micros }
 import ./schedule { Count }
 import ./spacing {
@@ -32,7 +33,7 @@ pub fn Search.new(task_count: Size, max_steps: Count) -> Search {
 
 // Has the next search begin with this job.
 pub fn Search.put_first(edit self, job: Job) {
-  @spend(@dead_ends.size)
+  @spend(effort.to_put_first(@dead_ends.size))
   @dead_ends[job.id] = 1 + (@dead_ends.max() else panic("the job has a count"))
 }
 
@@ -41,9 +42,9 @@ pub fn Search.put_first(edit self, job: Job) {
 pub fn Search.find_way(edit self, spare: [Micros], jobs: [Job]) -> List<Micros>? {
   claim if succeeds and result is none { has_no_way(spare, jobs) }
 
-  var backtracks = 0
+  var backtracks: Count = 0
   loop {
-    @spend(spare.size + jobs.size)
+    @spend(effort.to_begin(spare.size, jobs.size))
     @backtracks_left = backtracks
     var left = copy spare, open = copy jobs
     match @place_all(edit left, edit open) {
@@ -53,7 +54,7 @@ pub fn Search.find_way(edit self, spare: [Micros], jobs: [Job]) -> List<Micros>?
     }
 
     if backtracks == 0 and @rules_out(spare, jobs) { return none }
-    backtracks += 50 + backtracks / 4
+    backtracks = effort.next_backtracks(backtracks)
   }
 }
 
@@ -63,9 +64,7 @@ fn Search.place_all(edit self, edit spare: [Micros], edit open: List<Job>) -> Ou
   }
 
   at = open.find_max_by(job => @dead_ends[job.id]) else return :found
-
-  // This also bounds the recursion's depth, by the square root of the limit on steps.
-  @spend(10 + 2 * open.size)
+  @spend(effort.to_pick(open.size))
   job = open[at]
   latest = @offsets[job.id]
   var tries = 0
@@ -79,7 +78,7 @@ fn Search.place_all(edit self, edit spare: [Micros], edit open: List<Job>) -> Ou
 
     // The job's latest offset goes first, and then the others in order.
     offset = if turn == 0 { latest } else if turn <= latest { turn - 1 } else { turn }
-    @spend(spare.size / job.period)
+    @spend(effort.to_try(job, spare.size))
     if not job.fits(spare, offset) {
       // No way has this offset, since one of its frames is too full already.
       proof ruled_out_by_a_frame(old spare, old open, at, offset)
@@ -91,7 +90,7 @@ fn Search.place_all(edit self, edit spare: [Micros], edit open: List<Job>) -> Ou
     if tries == 2 and @rules_out(spare, open) { return :no_way }
 
     // If the last job fits, a way has been found, and it's too late to give up.
-    if open.size > 1 { @spend(2 * spare.size / job.period) }
+    if open.size > 1 { @spend(effort.to_take(job, spare.size)) }
     job.reserve(edit spare, offset)
     _ = open.remove(at)
     spec left = spare
@@ -126,7 +125,7 @@ fn Search.rules_out(edit self, spare: [Micros], jobs: [Job]) -> Bool {
   false
 }
 
-// A step is about one look at one frame or job.
+// The prices are in src/effort.stet, which says why changing one changes what `plan` prints.
 fn Search.spend(edit self, steps: Count) {
   if steps > @steps_left { fail GaveUp {} }
   @steps_left -= steps
