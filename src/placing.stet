@@ -42,9 +42,10 @@ pub fn place(spare: [Micros], jobs: [Job], max_steps: Count) -> Placement {
     invariant left.size == spare.size
       and every frame, time in left { time == spare[frame] - taken(spots, frame) }
 
+    // The latest way places this job and the rest in what's left, whether or not `choose` gives up.
     offset = choose(edit search, left, job, jobs[turn + 1..]) catch GaveUp(_) {
       is_preferred = false
-      search.offsets[job.id]
+      search.offset_of(job)
     }
 
     job.reserve(edit left, offset)
@@ -78,7 +79,7 @@ fn find_first_way(edit search: Search, spare: [Micros], jobs: [Job]) {
     }
 
     job.reserve(edit left, offset)
-    search.offsets[job.id] = offset
+    search.add_to_way(job, offset)
     if job.period == 1 and fixed == turn {
       job.reserve(edit beside_fixed, offset)
       fixed += 1
@@ -86,26 +87,38 @@ fn find_first_way(edit search: Search, spare: [Micros], jobs: [Job]) {
   }
 }
 
-// The search's offsets are a way to place this job and the rest, and it leaves them as one.
+// Returns the job's most preferred offset, of those that leave a way to place the rest. Its offset
+// in the latest way is known to, so only the ones that it prefers to that need a search.
 fn choose(edit search: Search, spare: [Micros], job: Job, rest: [Job]) -> Size {
   claim job.period <= spare.size
 
-  var room: List<Int> = rooms(spare, job.period).map(time => Int(time))
+  room = rooms(spare, job.period)
+  var offset = most_preferred(room)
   loop {
-    offset = most_preferred(room)
     if room[offset] < job.budget { panic("the way that was found has room for this job") }
-    if offset == search.offsets[job.id] { return offset }
+    if offset == search.offset_of(job) { return offset }
 
     var left = copy spare
     job.reserve(edit left, offset)
     if search.find_way(left, rest) is not none { return offset }
-    room[offset] = -1  // This one is ruled out.
+    offset = next_preferred(room, offset)
   }
 }
 
 // The offset whose fullest frame is least full, and then the earliest.
 fn most_preferred(room: [Int]) -> Size {
   room.find_max_by(time => time) else panic("a period has a frame")
+}
+
+// The most preferred of the offsets that are less preferred than `tried`.
+fn next_preferred(room: [Micros], tried: Size) -> Size {
+  var best: Size? = none
+  for offset, time in room {
+    is_untried = time < room[tried] or (time == room[tried] and offset > tried)
+    if is_untried and (best is not some(other) or time > room[other]) { best = offset }
+  }
+
+  best else panic("the job's offset in the latest way is still to be tried")
 }
 
 // Whether `left` is what the jobs leave of `spare`, at any offsets.

@@ -14,9 +14,13 @@ import ./spacing {
 pub data GaveUp {}
 
 // It learns from each question, since the next is nearly the same. The lists go by a job's id.
+//
+// `offsets` is the *latest way* that was found. Only `add_to_way`, and a `find_way` that finds one,
+// change it. So it's still a way after the search has found none or given up, and a caller may
+// fall back on it.
 pub type Search {
-  pub offsets: List<Size>,  // Where each job is in the latest way that was found.
-  dead_ends: List<Count>,   // How often each job has found no room at all.
+  offsets: List<Size>,
+  dead_ends: List<Count>,  // How often each job has found no room at all.
   steps_left: Count,
   backtracks_left: Count = 0,  // Until it starts again.
 }
@@ -31,16 +35,23 @@ pub fn Search.new(task_count: Size, max_steps: Count) -> Search {
   }
 }
 
+// Where the job is in the latest way.
+pub fn Search.offset_of(self, job: Job) -> Size { @offsets[job.id] }
+
+// Adds a job to the latest way, at an offset where the caller has seen that it fits.
+pub fn Search.add_to_way(edit self, job: Job, offset: Size) { @offsets[job.id] = offset }
+
 // Has the next search begin with this job.
 pub fn Search.put_first(edit self, job: Job) {
   @spend(effort.to_put_first(@dead_ends.size))
   @dead_ends[job.id] = 1 + (@dead_ends.max() else panic("the job has a count"))
 }
 
-// If the jobs all fit, this sets their `offsets` and returns the time that they leave spare.
-// Otherwise, or if it gives up, it leaves `offsets` as they were.
+// If the jobs all fit, this moves them in the latest way, and returns the time that they leave
+// spare.
 pub fn Search.find_way(edit self, spare: [Micros], jobs: [Job]) -> List<Micros>? {
   claim if succeeds and result is none { has_no_way(spare, jobs) }
+  claim if fails or result is none { @offsets == old @offsets }
 
   var backtracks: Count = 0
   loop {
@@ -62,6 +73,8 @@ fn Search.place_all(edit self, edit spare: [Micros], edit open: List<Job>) -> Ou
   claim if succeeds and result is :no_way {
     spare == old spare and open == old open and has_no_way(old spare, old open)
   }
+
+  claim if fails or result is not :found { @offsets == old @offsets }
 
   at = open.find_max_by(job => @dead_ends[job.id]) else return :found
   @spend(effort.to_pick(open.size))
