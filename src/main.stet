@@ -94,7 +94,7 @@ fn plan(file: cli.File, print: fn([u8]) fails Failure) {
   }
 
   table = planned.schedule.table
-  filled = schedule_file.fill_in(bytes, table)
+  filled = schedule_file.fill_in(bytes, table) catch _ { panic("the draft has no mistakes") }
   read_back = schedule_file.parse(filled) catch _ { panic("a planned file has no mistakes") }
   if read_back != table { panic("a planned file reads back as its table") }
   warn(file, table)

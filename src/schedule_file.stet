@@ -17,8 +17,8 @@ table Keyword {
   frame
 }
 
-// A line that isn't blank, with the words that follow its keyword.
-data Statement { line: Int, keyword: Keyword, words: List<Str> }
+// A line that isn't blank, with the words that follow its keyword, and any comment from its # on.
+data Statement { line: Int, keyword: Keyword, words: List<Str>, comment: [u8] }
 
 const byte_order_mark = "\u{feff}"
 const name_characters = ascii_set_where(c => c is 'a'..='z' | 'A'..='Z' | '0'..='9' | '_' | '-')
@@ -31,7 +31,7 @@ pub fn parse(bytes: [u8]) -> Table {
 
 // Reads a file that has all of its frame lines, or none.
 pub fn parse_draft(bytes: [u8]) -> Draft {
-  statements = read_statements(bytes.strip_prefix(byte_order_mark) else bytes)
+  statements = read_statements(bytes)
   minor = read_length(statements, :minor)
   major = read_length(statements, :major)
 
@@ -69,18 +69,30 @@ fn wrong_frame_count(needed: Int, found: Int) -> Mistake {
   Mistake { line: none, message: "the major frame needs {frame_lines}, but has {found}" }
 }
 
+// Returns a file's byte-order mark, which may be empty, and its lines.
+fn split_file(bytes: [u8]) -> ([u8], ByteParts) {
+  body = bytes.strip_prefix(byte_order_mark) else bytes
+  (bytes[..bytes.size - body.size], (body.strip_suffix("\n") else body).split('\n'))
+}
+
 fn read_statements(bytes: [u8]) -> List<Statement> {
   var statements = List<Statement>(), line = 0
-  for text in bytes.split('\n') {
+  for text in split_file(bytes).1 {
     line += 1
-    words = lines.content(line, text).words().list()
-    first = words.first() else continue
-    keyword = Keyword.from_name(first)
-      else fail Mistake { line, message: "expected minor, major, task or frame, but got '{first}'" }
-    statements.push(Statement { line, keyword, words: words[1..] })
+    if read_statement(line, text) is some(statement) { statements.push(statement) }
   }
 
   statements
+}
+
+// Returns none for a line that's blank, or only a comment.
+fn read_statement(line: Int, text: [u8]) -> Statement? {
+  content = lines.content(line, text)
+  var words = content.words()
+  first = try words.next()
+  keyword = Keyword.from_name(first)
+    else fail Mistake { line, message: "expected minor, major, task or frame, but got '{first}'" }
+  Statement { line, keyword, words: words.list(), comment: text[content.size..] }
 }
 
 // Finds the one line that gives the length of the minor or the major frame.
@@ -146,18 +158,18 @@ fn Statement.mistake(self, message: Str) -> Mistake { Mistake { line: @line, mes
 // Returns a draft's file with the frames of `table`, which has only added to the draft's. A line
 // stays as it was written unless it gains a task.
 pub fn fill_in(bytes: [u8], table: Table) -> List<u8> {
-  body = bytes.strip_prefix(byte_order_mark) else bytes
-  var out = copy bytes[..bytes.size - body.size], written = 0
-  for text in (body.strip_suffix("\n") else body).split('\n') {
-    line = without_ending(text)
-    content = line.cut('#').0
-    words = content.words().list()
-    is_frame = words.first() == "frame".bytes
-    if is_frame and words.size - 1 < table.frames[written].size {
+  (mark, texts) = split_file(bytes)
+  var out = copy mark, line = 0, written = 0
+  for with_ending in texts {
+    line += 1
+    text = without_ending(with_ending)
+    statement = read_statement(line, text)
+    is_frame = statement?.keyword == :frame
+    if is_frame and statement is some(frame) and frame.words.size < table.frames[written].size {
       write_frame(edit out, table, written)
-      if content.size < line.size { out.extend(concat([" ", line[content.size..]])) }
+      if not frame.comment.is_empty() { out.extend(concat([" ", frame.comment])) }
     } else {
-      out.extend(line)
+      out.extend(text)
     }
 
     out.push('\n')
