@@ -68,24 +68,28 @@ fn execute(command: Command, print: fn([u8]) fails Failure) -> u8 {
 }
 
 fn load_schedule(file: cli.File) -> Schedule {
-  bytes = read_schedule(file)
-  table = schedule_file.parse(bytes) catch mistake { fail refusal(file.text(), mistake) }
+  (_, table) = read_schedule_file(file, schedule_file.parse)
   schedule = Schedule(table) catch e { fail rejection(file.text(), e, table.minor, table.tasks) }
-  warn(file, table)
+  warn_of_risks(file.text(), table)
   schedule
 }
 
-fn read_schedule(file: cli.File) -> List<u8> {
-  io.read(file.path()) catch e { fail Failure.cannot_run("{e}") }
+// Returns the file's bytes, and what `parse` makes of them.
+fn read_schedule_file<T: Owned>(
+  file: cli.File,
+  parse: fn([u8]) -> T fails Mistake,
+) -> (List<u8>, T) {
+  bytes = io.read(file.path()) catch e { fail Failure.cannot_run("{e}") }
+  parsed = parse(bytes) catch mistake { fail refusal(file.text(), mistake) }
+  (bytes, parsed)
 }
 
-fn warn(file: cli.File, table: Table) {
-  for warning in overview.warnings(table) { complain("{file.text()}: warning: {warning}") }
+fn warn_of_risks(file_name: Str, table: Table) {
+  for warning in overview.warnings(table) { warn(file_name, warning) }
 }
 
 fn plan(file: cli.File, print: fn([u8]) fails Failure) {
-  bytes = read_schedule(file)
-  draft = schedule_file.parse_draft(bytes) catch mistake { fail refusal(file.text(), mistake) }
+  (bytes, draft) = read_schedule_file(file, schedule_file.parse_draft)
   planned = planner.plan(draft) catch e {
     fail match e {
       Rejected(rejected) => rejection(file.text(), rejected, draft.minor, draft.tasks)
@@ -97,9 +101,9 @@ fn plan(file: cli.File, print: fn([u8]) fails Failure) {
   filled = schedule_file.fill_in(bytes, table) catch _ { panic("the draft has no mistakes") }
   read_back = schedule_file.parse(filled) catch _ { panic("a planned file has no mistakes") }
   if read_back != table { panic("a planned file reads back as its table") }
-  warn(file, table)
+  warn_of_risks(file.text(), table)
   if not planned.is_preferred {
-    complain("{file.text()}: warning: this table fits, but may not be the preferred one")
+    warn(file.text(), "this table fits, but may not be the preferred one")
   }
 
   print(filled)
@@ -204,9 +208,10 @@ fn warn_of_missing_frames(file_name: Str, recorded: Count, frames: Count) {
   claim complain.calls.size == Int(recorded < frames)
 
   if recorded >= frames { return }
-  complain(
-    "{file_name}: warning: the trace has only {recorded.with_commas()} of the run's "
-      + "{frames.with_commas()} frames, and the rest took their budgets"
+  warn(
+    file_name,
+    "the trace has only {recorded.with_commas()} of the run's "
+      + "{frames.with_commas()} frames, and the rest took their budgets",
   )
 }
 
@@ -264,6 +269,8 @@ fn report_failure(failure: Failure) -> u8 {
     }
   }
 }
+
+fn warn(file_name: Str, warning: Str) { complain("{file_name}: warning: {warning}") }
 
 // Prints a line on standard error, with any control characters escaped.
 fn complain(message: Str) { Log.line("cyclic: {system.unquoted_line(message)}") }
