@@ -17,8 +17,8 @@ table Keyword {
   frame
 }
 
-// A line that isn't blank, with the words that follow its keyword, and any comment from its # on.
-data Statement { line: Int, keyword: Keyword, words: List<Str>, comment: [u8] }
+// A line that isn't blank, with the `rest` of it after its keyword, and any comment from its # on.
+data Statement { line: Int, keyword: Keyword, rest: Str, comment: [u8] }
 
 const byte_order_mark = "\u{feff}"
 const name_characters = ascii_set_where(c => c is 'a'..='z' | 'A'..='Z' | '0'..='9' | '_' | '-')
@@ -88,11 +88,11 @@ fn read_statements(bytes: [u8]) -> List<Statement> {
 // Returns none for a line that's blank, or only a comment.
 fn read_statement(line: Int, text: [u8]) -> Statement? {
   content = lines.content(line, text)
-  var words = content.words()
-  first = try words.next()
+  trimmed = content.trim()
+  first = try trimmed.words().first()
   keyword = Keyword.from_name(first)
     else fail Mistake { line, message: "expected minor, major, task or frame, but got '{first}'" }
-  Statement { line, keyword, words: words.list(), comment: text[content.size..] }
+  Statement { line, keyword, rest: trimmed[first.size..], comment: text[content.size..] }
 }
 
 // Finds the one line that gives the length of the minor or the major frame.
@@ -101,7 +101,8 @@ fn read_length(statements: [Statement], keyword: Keyword) -> Positive {
   for statement in statements {
     if statement.keyword != keyword { continue }
     if length is not none { fail statement.mistake("{keyword.name} is given twice") }
-    [word] = statement.words else fail statement.mistake("expected '{keyword.name} LENGTH'")
+    [word] =
+      statement.rest.words().list() else fail statement.mistake("expected '{keyword.name} LENGTH'")
     length = Positive.of(lines.read_time(statement.line, word))
     if length is none { fail statement.mistake("a frame's length can't be zero") }
   }
@@ -110,7 +111,7 @@ fn read_length(statements: [Statement], keyword: Keyword) -> Positive {
 }
 
 fn read_task(statement: Statement, minor: Positive) -> Task {
-  (name, budget, kind) = match statement.words {
+  (name, budget, kind) = match statement.rest.words().list() {
     [name, "optional", budget] => (name, budget, Kind.optional(none))
     [name, "optional", budget, "every", period] =>
       (name, budget, Kind.optional(read_period(statement, period, minor)))
@@ -141,7 +142,7 @@ fn read_period(statement: Statement, word: Str, minor: Positive) -> Positive {
 
 fn read_frame(statement: Statement, ids: Map<Text, TaskId>) -> List<TaskId> {
   var frame = Set<TaskId>()
-  for name in statement.words {
+  for name in statement.rest.words() {
     id = ids.get(name) else fail statement.mistake("there's no task named '{name}'")
     if frame.has(id) {
       fail statement.mistake("{name} is listed twice in this frame")
@@ -165,9 +166,10 @@ pub fn fill_in(bytes: [u8], table: Table) -> List<u8> {
     text = without_ending(with_ending)
     statement = read_statement(line, text)
     is_frame = statement?.keyword == :frame
-    if is_frame and statement is some(frame) and frame.words.size < table.frames[written].size {
+    if statement is some(Statement { keyword: :frame, rest, comment, .. })
+        and rest.words().count() < table.frames[written].size {
       write_frame(edit out, table, written)
-      if not frame.comment.is_empty() { out.extend(concat([" ", frame.comment])) }
+      if not comment.is_empty() { out.extend(concat([" ", comment])) }
     } else {
       out.extend(text)
     }
