@@ -1,15 +1,41 @@
 # cyclic
 
-Plans and checks a cyclic executive's frame table, and runs it on recorded or simulated task timings. When a frame overruns, the frames after it shed the optional tasks that they have no time for, until the schedule has recovered. Critical tasks are never shed.
+The controller of a small machine, such as a kiln or a pump rig, runs fixed tasks on a strict cycle. `cyclic` is a command for the engineer who schedules them. It shows what happens when a task takes too long: which optional work is skipped to catch up, and whether any critical work is late. It can also check a schedule, or plan one for you.
+
+## A first run
+
+Time is divided into equal slots, called *minor frames* or just *frames*, and each runs a list of tasks in order. The *major frame* is the series of them that repeats. This schedule, examples/kiln.schedule, has four frames of 10ms:
+
+    # A kiln controller.
+    minor 10ms
+    major 40ms
+
+    task sense   critical 2ms every 10ms
+    task pid     critical 4ms every 20ms
+    task safety  critical 3ms every 40ms
+    task display optional 3ms
+    task log     optional 4ms
+
+    frame sense pid display
+    frame sense safety log
+    frame sense pid display
+    frame sense log
+
+Each task has a *budget*, which is the longest that it should take. A *critical* task has to run once in each of its *periods*, such as every 20ms. An *optional* task may be skipped, or *shed*, when time is short.
+
+A *trace* records how long the tasks really took. In examples/kiln.trace, `log` takes 21ms in frame 3:
+
+    # A frame's number, and what its tasks took. Anything that's left out took its budget.
+    0 sense=1.9ms pid=3.75ms display=2.6ms
+    3 log=21ms  # The memory card stalled.
+    9
+
+From the top of this project, build the program and replay that trace:
 
     stet build -o tmp/cyclic
-
-    tmp/cyclic check examples/kiln.schedule
     tmp/cyclic replay examples/kiln.schedule examples/kiln.trace --fast
-    tmp/cyclic simulate examples/kiln.schedule --frames 20 --spike-every 10 --spike-up-to 25ms --seed 7
-    tmp/cyclic plan examples/pump.draft
 
-The report has a line for each frame, and then a summary. `--fast` jumps over the *quiet* frames, which start on time and don't overrun. The second command prints:
+The second command prints this report. Its last line is a warning, on standard error.
 
     frames 0-2: nothing overran
     frame 3 at 30ms: ran sense 2ms, log 21ms; overran by 13ms
@@ -25,40 +51,43 @@ The report has a line for each frame, and then a summary. `--fast` jumps over th
     safety   critical    3     0     0
     display  optional    3     2     0
     log      optional    4     1     0
+    cyclic: examples/kiln.trace: warning: the trace has only 3 of the run's 10 frames, and the rest took their budgets
 
-No task is interrupted and no frame is dropped, so after an overrun the next frame starts late. A critical task that then finishes after its period has ended by the clock is counted as `late`.
+Frame 3 *overran*, which means that it ended after its deadline. No task is interrupted and no frame is dropped, so the next three frames started late. They shed their optional tasks, and frame 6 *recovered* by ending on time. Meanwhile `sense` twice finished after its period had ended by the clock, which the summary counts as `late`.
 
-In a late frame, an optional task runs exactly when there's still time for it when its turn comes: the late start, what the earlier tasks really took, its own budget and the budgets of the critical tasks after it in that frame mustn't pass the end of the frame. An exact fit is allowed. Otherwise it's shed, and the tasks after it still get their turns. A late frame that sheds nothing has no "shed" part:
+Without `--fast`, the report has a line for every frame. With it, the run jumps over the *quiet* frames, which start on time and don't overrun.
 
-    frame 1 at 10ms: started 2ms late; ran a 6ms, p 1ms; recovered
+## When a task is shed
 
-Critical tasks outrank an optional one that would fit by itself, however long their periods are. So an optional task never runs if its frames always start too late for it.
+A critical task is never shed, and a frame that starts on time runs all of its tasks. In a late frame, an optional task runs exactly when there's still time for it when its turn comes. The late start, what the earlier tasks really took, its own budget and the budgets of the critical tasks after it in that frame mustn't pass the end of the frame. An exact fit is allowed. The tasks after a shed one still get their turns, and a late frame that sheds nothing has no "shed" in its line.
 
-The exit code is 0 for a complete report, even one with overruns. It's 1 for a refused table, a "not ok" from `check`, a `plan` that fails or a mistake in a file, 2 for a wrong option or a file that can't be read, and 3 if output was lost.
+So critical tasks outrank an optional one that would fit by itself, however long their periods are. An optional task never runs if its frames always start too late for it.
 
-## A schedule file
+## Checking a schedule
 
-    minor 10ms
-    major 20ms
+Times are in `us`, `ms` or `s`, and come to whole microseconds. A period is a whole number of minor frames, and divides the major frame. An optional task may have one too, as in `task log optional 3ms every 20ms`, though it can still be shed and is never counted late. `check`, `replay` and `simulate` refuse a schedule unless each frame's critical budgets fit, and each task that has a period is listed exactly once in each.
 
-    task sense critical 2ms every 10ms   # a name, a flag, a worst-case budget and a period
-    task pid   critical 4ms every 20ms
-    task log   optional 3ms
-
-    frame sense pid log                  # a line for each minor frame, with its tasks in order
-    frame sense log
-
-Times are in `us`, `ms` or `s`, and come to whole microseconds. A period is a whole number of minor frames, and divides the major frame. An optional task may have one too, as in `task log optional 3ms every 20ms`, though it can still be shed and is never counted late. `check`, `replay` and `simulate` refuse a table unless each frame's critical budgets fit, and each task that has a period is listed exactly once in each.
-
-`check` prints how full each frame is, and then an "ok" line. If an optional task's budget can make a critical task late, though no task exceeds its own, it prints a line for each such task instead, in the order that they're declared:
+`tmp/cyclic check examples/kiln.schedule` prints how full each frame is, and then an "ok" line. If an optional task's budget can make a critical task late, though no task exceeds its own, `check` prints a line for each such task instead, in the order that they're declared:
 
     not ok: a can finish 17ms past its period when minor frame 0 uses its budgets
 
-That's the most by which the task can be late, and the frame that starts on time and begins the overruns. `replay` and `simulate` still run such a table, so that you can see what it does. The worst case may need the frames before that one to be quicker than their budgets, which takes a trace.
+That's the most by which the task can be late. The frame is the one that starts on time and begins the overruns, or the lowest if several do. Any frame may start on time, since the tasks before it may be quicker than their budgets, so it can take a trace to show the worst case. `replay` and `simulate` still run such a schedule, so that you can see what it does.
+
+## Traces and simulations
+
+A trace has a line for each frame that was recorded, in rising order. Frames are numbered from 0 at the start of the run, which ends with the last one in the trace. Tasks and frames that are left out take their budgets, and a line may have only a frame's number. A trace with no frames is a mistake, even if it has comments. In place of the file's name, `-` reads standard input.
+
+If any frame from 0 to the last has no line, `replay` warns once, after the summary, as it did above. The report and the exit code are the same either way.
+
+`simulate` needs no trace, and prints the same kind of report:
+
+    tmp/cyclic simulate examples/kiln.schedule --frames 20 --spike-every 10 --spike-up-to 25ms --seed 7
+
+Each task takes its budget, except in a *spike*. With `--spike-every N`, one of every N frames is picked, and one of its tasks takes longer, by up to `--spike-up-to` or else one minor frame. The spike is lost if that frame is empty or that task is shed, so a schedule that's mostly idle gets fewer. The same `--seed` gives the same run.
 
 ## Planning
 
-`plan` prints a schedule file with its frames filled in. Give it a file with all of its `frame` lines, or none. The tasks that they list are *kept* just where they are, and every other task is *placed*, in the same frame of each of its periods. An optional task with no period is placed once in the major frame. In every frame, all the budgets together have to fit.
+`plan` prints a schedule file with its frames filled in, as in `tmp/cyclic plan examples/pump.draft`. Give it a file with all of its `frame` lines, or none. The tasks that they list are *kept* just where they are, and every other task is *placed*, in the same frame of each of its periods. An optional task with no period is placed once in the major frame. In every frame, all the budgets together have to fit.
 
 - **Turns.** Tasks whose period is one minor frame choose first, and then the rest. In each group, the largest budget divided by period goes first, and ties go as declared.
 - **Choices.** A task prefers the choice whose fullest frame is least full, and then the earliest. It takes the first of those that leaves a way to place all the rest.
@@ -83,66 +112,31 @@ If the steps run out after it has found an evenly spaced table that fits, but be
 
 In random trials at two-thirds full, 30 tasks in 20 frames were always settled at once. So were 200 tasks in 1,000 frames, unless some had long budgets. A few long tasks, and not only dozens, can use up the steps, so that `plan` warns, or gives up if it has found no table. Writing the longest tasks into the frames by hand leaves it less to search.
 
-## Timings
+## Exit codes
 
-A **trace** has a line for each frame that was recorded, in rising order, such as `3 sense=1.9ms log=21ms`. Frames are numbered from 0 at the start of the run, which ends with the last one in the trace. Tasks and frames that are left out take their budgets. `-` reads the trace from standard input. A trace with no frames is a mistake.
-
-If any frame from 0 to the last has no line, `replay` warns once on standard error, after the summary. The report and the exit code are the same either way. A line with only a frame's number counts as a frame. The example trace leaves some out, so it gets:
-
-    cyclic: examples/kiln.trace: warning: the trace has only 3 of the run's 10 frames, and the rest took their budgets
-
-On the **simulated clock**, each task takes its budget. With `--spike-every N`, one of every N frames is picked, and one of its tasks takes longer, by up to `--spike-up-to` or else one minor frame. The spike is lost if that frame is empty or that task is shed, so a table that's mostly idle gets fewer. The same `--seed` gives the same run.
+The exit code is 0 for a complete report, even one with overruns. It's 1 for a refused schedule, a "not ok" from `check`, a `plan` that fails or a mistake in a file. It's 2 for a wrong option or a file that can't be read, 3 if output was lost, and 101 for a bug.
 
 ## What's proved
 
-These hold for every table and all timings, from the point where the files have been read. src/rules.stet says what a frame and a run have to do, and src/plan_rules.stet what a plan has to, in the terms that the claims use.
+`stet prove` proves these for every schedule and all timings. The proofs begin once the files have been read and end where the output is about to be written, and they don't rule out a panic. src/rules.stet and src/plan_rules.stet define their terms.
 
-**The check**
-
-- A table is accepted for running exactly when its critical budgets fit their frames and each task that has a period is listed once in each.
-- `check` passes such a table exactly when no critical task can be late in any run, however long, in which no task exceeds its budget.
-- Otherwise each task that can be late is given a "not ok" line, and no other is. The line is the true worst case within the budgets: some run makes the task just that late, through overruns that begin in the frame that's named. No run makes it later, or as late from a lower-numbered frame.
-
-**A frame**
-
-- A critical task is never shed, and a frame that starts on time runs all of its tasks.
-- A late frame runs an optional task exactly when the time that's left covers both its budget and the critical budgets after it in the frame.
-- Each overrun is detected and measured exactly. So is the time by which a critical task ends past its period. Each task that runs takes the time that it was given.
-- A frame that starts on time, and whose tasks keep to budgets that fit, doesn't overrun, and none of its tasks is shed or late.
-- Whatever their order, a late frame whose tasks keep to their budgets catches up: it recovers, or else cuts the delay by all the time that its critical budgets leave spare.
-- Dispatching a frame, and jumping over quiet ones, never allocate or free memory. Writing the report does.
-
-**A run**
-
-- Each frame runs once, in order. `--fast` jumps only over quiet frames, and reaches the same state as running them one by one. Their tasks count as having run.
-- A critical task has run exactly once in each of its periods that's over, and at most once in the current one. Those periods are counted in frames. By the clock it can still be late, if a task exceeds its budget or `check` says "not ok".
-- `replay` runs each frame that it reads from the trace, with the times that it read. It gives no summary unless it has read a frame and run it.
-- `replay` warns of missing frames exactly when its summary counts more frames than it read lines for. It does so once, after the summary.
-- `simulate` gives a summary only after running just as many frames as `--frames` asked for.
-- Each frame that overruns or starts late is passed to the report, and without `--fast`, so is every other. It comes with the right delay, overrun, shed tasks and task times.
-- The summary is given exact counts of each task's runs, sheds and late finishes.
-
-**A plan**
-
-- It has the file's own tasks and frame lengths, and every task is in some frame.
-- In each frame, all the budgets together fit. So no frame overruns, and no task is late, in a run where none exceeds its budget.
-- Each frame has just the kept tasks that it had, in the same order. If the file lists every task, as a plan does, its frames stay as they are.
-- There's "no room" only if every way of spacing the placed tasks evenly overfills some frame. That the right task is named is only tested, and so is that the search settles ordinary work.
-- Once the search has come back with a way to place every task, `plan` doesn't give up. That it comes back as soon as it has one is only tested.
-
-The proofs stop where the writer of the report, of that warning, of `check`'s verdict or of the planned file is called, so they say nothing of the text that's printed. They're about calls that return, and don't rule out a panic.
+- **Checking.** A schedule is accepted exactly when its critical budgets fit and it keeps its periods. `check` says "ok" exactly when no critical task can be late in any run within the budgets. Otherwise it gives the true worst case of each task that can be.
+- **Shedding.** Tasks are shed just as "When a task is shed" says. A critical task runs once in each of its periods, counted in frames, though it may be late by the clock.
+- **Recovery.** Suppose that a frame's tasks keep to their budgets. If it starts on time and they fit, nothing overruns or is late. If it starts late, it recovers, or else cuts the delay by all the time that its critical budgets leave spare.
+- **Reports.** Each frame runs once, in order, and each overrun and late finish is measured exactly. Every frame that overruns or starts late is passed to the report, and the summary's counts are exact.
+- **Whole runs.** `replay` runs each frame that it reads, with the times that it read. It gives no summary unless it has run one, and warns exactly when it ran more frames than it read. `simulate` runs just as many as it was asked to.
+- **The fast mode** jumps only over quiet frames, and reaches the same state as running them one by one. Neither a jump nor running a frame allocates or frees memory, though writing the report does.
+- **Planning.** A plan has every task, leaves the kept ones where they were, and fits all the budgets in each frame. There's "no room" only if no evenly spaced table fits. Once the search has come back with a table, `plan` doesn't give up.
 
 ## What's only tested
 
-- Reading the two kinds of file. That includes telling a trace's frame lines from comments and blank lines, and matching its times to its tasks.
-- Where the simulated spikes fall, how long they are, and that each one reaches the loop.
-- The report's text and its printing, including the frame numbers in a `nothing overran` line.
-- Which table `plan` picks, when it warns that this may not be the preferred one, that its placed tasks are evenly spaced, their order in a frame, and its failures other than "no room".
-- That `plan` prints the rest of the file as written, and that planning its output gives the same text.
-- The text of the warning of missing frames, the other warnings, the reasons given for refusing a table, `check`'s overview, the text and order of its "not ok" lines, the options and the exit codes.
+`stet test --scripts` tests the rest:
 
-Whole reports of `replay` and `simulate`, in both modes, are compared with those of a separate model, src/model.tests. Its tables, traces and options are generated, with minor frames from a microsecond up to thousands of years. The files are also tried with comments, blank lines and each kind of line ending. For `simulate`, the model is given the spikes that the plain report shows, and those are checked against the options. `check`'s verdict is compared with the worst of the model's runs, and with real runs within the budgets, on tables where optional tasks often have to make way for critical ones. `plan`'s output and failures are compared with those of src/plan_model.tests, which tries every choice, on small generated files.
+- It tests the reading of both kinds of file, the options and the exit codes.
+- It tests all the text that's printed, including the frame numbers of a quiet stretch, the order of "not ok" lines and a planned file. That covers when each warning is given, apart from that of missing frames.
+- It tests where the simulated spikes fall, how long they are, and that each one reaches the run.
+- It tests which table `plan` picks, that its placed tasks are evenly spaced and in order, which task has "no room", and its other failures. It also tests that the search settles ordinary work, and comes back as soon as it has a table.
 
-## What's checked at run time
+On generated inputs, the answers of all four commands are compared with those of two separate models, src/model.tests and src/plan_model.tests.
 
-Indexes and overflow, wherever they aren't proved safe, and that the loop is never asked to run to a frame that's already over. Before `plan` prints anything, it checks that each task that it places fits its frames, that each period is kept, and that the text reads back as the table that it planned. A failed check is a bug, and ends the program with exit code 101.
+Indexes and overflow are checked at run time wherever they aren't proved safe. Before `plan` prints anything, it also checks that each period is kept, and that the text reads back as the table that it planned.
