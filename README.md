@@ -121,7 +121,7 @@ The exit code is 0 for a complete report, even one with overruns. It's 1 for a r
 `stet prove` proves these for every schedule and all timings. The proofs begin once the files have been read and end where the output is about to be written, and they don't rule out a panic. src/rules.stet and src/plan_rules.stet define their terms.
 
 - **Checking.** A schedule is accepted exactly when its critical budgets fit and it keeps its periods. `check` says "ok" exactly when no critical task can be late in any run within the budgets. Otherwise it gives the true worst case of each task that can be.
-- **Shedding.** Tasks are shed just as "When a task is shed" says. A critical task runs once in each of its periods, counted in frames, though it may be late by the clock.
+- **Shedding.** A frame sheds just the tasks that "When a task is shed" says it should. A critical task runs once in each of its periods, counted in frames, though it may be late by the clock.
 - **Recovery.** Suppose that a frame's tasks keep to their budgets. If it starts on time and they fit, nothing overruns or is late. If it starts late, it recovers, or else cuts the delay by all the time that its critical budgets leave spare.
 - **Reports.** Each frame runs once, in order, and each overrun and late finish is measured exactly. Every frame that overruns or starts late is passed to the report, and the summary's counts are exact.
 - **Whole runs.** `replay` runs each frame that it reads, with the times that it read. It gives no summary unless it has run one, and warns exactly when it ran more frames than it read. `simulate` runs just as many as it was asked to.
